@@ -1,0 +1,29 @@
+import json { Json }
+import ./vector { Compass }
+
+pub type Altitude = Int where 50 <= it <= 1000, "Enter 50 to 1000 km."
+pub type Inclination = Int where 0 <= it <= 180, "Enter 0° to 180°."
+pub type Latitude = Int where -90 <= it <= 90, "Enter -90° to 90°."
+pub type Bearing = Int where -180 <= it <= 180, "Enter -180° to 180°."
+pub type OrbitCount = Int where 1 <= it <= 6, "Enter 1 to 6 orbits."
+pub type KeepOut = Int where 5 <= it <= 90, "Enter 5° to 90°."
+pub type Hundredths = Decimal(2)
+pub type TurnRate = Hundredths where 0.05 <= it <= 3, "Enter 0.05 to 3 degrees a second."
+
+// The orbit, the craft's limits, and the places on the Moon that have the Sun and Earth overhead.
+pub data Mission is Json {
+  altitude: Altitude = 500,
+  inclination: Inclination = 80,
+  node_longitude: Bearing = -15,
+  orbits: OrbitCount = 3,
+  sun_latitude: Latitude = 1,
+  sun_longitude: Bearing = 30,
+  earth_latitude: Latitude = 0,
+  earth_longitude: Bearing = 0,
+  turn_rate: TurnRate = 0.15,
+  keep_out: KeepOut = 35,
+  trusts_shadow: Bool = false,
+}
+
+pub fn Mission.sun(self) -> Compass { Compass.at(F64(@sun_latitude), F64(@sun_longitude)) }
+pub fn Mission.earth(self) -> Compass { Compass.at(F64(@earth_latitude), F64(@earth_longitude)) }

@@ -1,0 +1,77 @@
+import ./attitude { Attitude }
+import ./clip { Clip, Detour }
+import ./pace { Microdegrees }
+import ./spans { Span }
+import ./vector { Vector }
+import ./world { World }
+
+// A rotation about one axis, at the craft's limit.
+pub data Leg { goal: Attitude, angle: Microdegrees, seconds: Size }
+
+// The first leg goes to the detour, and is empty if there's none.
+pub data Route { first: Leg, last: Leg }
+
+// A turn begins as soon as the clip before it ends, at `start`, and leads to `clip`. If the gap is
+// too short, the turn doesn't hurry. It runs on past the clip's start by the `missing` seconds.
+pub data Turn { from: Attitude, start: Size, clip: Clip, route: Route, missing: Size }
+
+// A crater slides by while the craft is late, so each later arrival has a route of its own.
+pub fn Turn.new(world: World, from: Attitude, start: Size, clip: Clip) -> Turn {
+  // The gap would be long enough with the missing seconds added, and not with any fewer.
+  claim can_arrive(world, from, start, clip, clip.start + result.missing)
+  claim every arrival in clip.start..clip.start + result.missing {
+    not can_arrive(world, from, start, clip, arrival)
+  }
+
+  // This ends, since no route is longer than two half turns.
+  var arrival: Int = clip.start
+  while not can_arrive(world, from, start, clip, arrival) { arrival += 1 }
+  Turn {
+    from,
+    start,
+    clip,
+    route: Route(world, from, clip, arrival),
+    missing: arrival - clip.start,
+  }
+}
+
+fn can_arrive(world: World, from: Attitude, start: Int, clip: Clip, arrival: Int) -> Bool {
+  Route(world, from, clip, arrival).seconds() <= arrival - start
+}
+
+pub fn Turn.gap(self) -> Int { @clip.start - @start }
+
+pub fn Turn.needed(self) -> Int {
+  if @missing > 0 { @gap() + @missing } else { @route.seconds() }
+}
+
+pub fn Turn.span(self) -> Span { Span { start: @start, end: @start + @needed() } }
+
+fn Route.new(world: World, from: Attitude, clip: Clip, arrival: Int) -> Route {
+  goal = world.aim(clip, arrival)
+  corner = if clip.detour is some(detour) {
+    corner_at(waypoint(world, detour), from, goal)
+  } else {
+    from
+  }
+
+  Route { first: Leg(world, from, corner), last: Leg(world, corner, goal) }
+}
+
+pub fn Route.seconds(self) -> Int { @first.seconds + @last.seconds }
+pub fn Route.degrees(self) -> F64 { pace.to_degrees(@first.angle + @last.angle) }
+
+fn Leg.new(world: World, from: Attitude, goal: Attitude) -> Leg {
+  angle = pace.from_degrees(from.degrees_to(goal))
+  Leg { goal, angle, seconds: pace.seconds_for(angle, world.rate) }
+}
+
+pub fn waypoint(world: World, detour: Detour) -> Vector {
+  world.sun.direction(F64(detour.sun_angle), F64(detour.bearing))
+}
+
+// A detour only says where the camera points, so the two legs share the roll that's needed.
+fn corner_at(camera: Vector, from: Attitude, goal: Attitude) -> Attitude {
+  (arriving, leaving) = (from.with_camera(camera), goal.with_camera(camera))
+  arriving.toward(leaving, arriving.degrees_to(leaving) / 2.0)
+}

@@ -1,0 +1,55 @@
+import ./attitude { Attitude }
+import ./clip { Clip }
+import ./mission { Mission }
+import ./moon { Crater }
+import ./orbit { Orbit }
+import ./pace { Rate }
+import ./vector { Compass }
+
+// A mission's geometry, worked out once. The Sun and Earth are `up` on their compasses.
+pub data World { mission: Mission, orbit: Orbit, sun: Compass, earth: Compass, rate: Rate }
+
+pub fn World.new(mission: Mission) -> World {
+  World {
+    mission,
+    orbit: Orbit(mission),
+    sun: mission.sun(),
+    earth: mission.earth(),
+    rate: mission.turn_rate.units * 10_000,
+  }
+}
+
+// The attitude that a clip asks for at some second.
+pub fn World.aim(self, clip: Clip, second: Int) -> Attitude {
+  match clip.target {
+    :earth => Attitude.facing(@earth.up, @earth.direction(90.0, F64(clip.roll)))
+    :crater(crater) => {
+      sight = @sight_of(crater, second)
+      Attitude.facing(sight.direction(90.0, F64(clip.roll)), sight.up)
+    }
+  }
+}
+
+// Here up is the line of sight, and north is along the track. A line from the craft to the ground
+// is never at right angles to the orbit's plane, so the cross product is never zero.
+fn World.sight_of(self, crater: Crater, second: Int) -> Compass {
+  up = (crater.position() - @orbit.position(second)).unit()
+  north = up.cross(@orbit.normal()).unit()
+  Compass { up, north, east: north.cross(up) }
+}
+
+pub fn World.sun_angle(self, attitude: Attitude) -> F64 { attitude.camera().degrees_to(@sun.up) }
+
+pub fn World.is_earth_hidden(self, second: Int) -> Bool {
+  moon.hides(@orbit.position(second), @earth.up)
+}
+
+pub fn World.is_in_shadow(self, second: Int) -> Bool {
+  moon.hides(@orbit.position(second), @sun.up)
+}
+
+pub fn World.can_see(self, crater: Crater, second: Int) -> Bool {
+  moon.elevation(@orbit.position(second), crater.position()) > 0.0
+}
+
+pub fn World.is_sunlit(self, crater: Crater) -> Bool { crater.position().dot(@sun.up) > 0.0 }

@@ -1,4 +1,5 @@
-import ./clip { Clip, Second }
+import ./clip { Clip, Detour, Second, Target }
+import ./plan { Plan }
 import ./mission { Bearing, Mission }
 import ./moon { Crater }
 import ./schedule { Schedule }
@@ -38,4 +39,30 @@ pub const plain = Mission {
   earth_longitude: 0,
   turn_rate: 1,
   keep_out: 30,
+}
+
+pub fn plan_of(clips: [Clip], mission: Mission = plain) -> Plan {
+  Plan { mission, schedule: schedule_of(clips) }
+}
+
+// A generated clip, whose times are counted from the one before it.
+pub data Sketch { gap: u8, length: u8, target: Target, roll: Bearing, detour: Detour? }
+
+// One lap and six clips keep a generated flight quick to fly.
+pub fn sketched(mission: Mission, sketches: [Sketch]) -> Plan {
+  var clips = List<Clip>()
+  for id, sketch in sketches[..min(sketches.size, 6)] {
+    start = (clips.last()?.end else 0) + Int(sketch.gap) * 5
+    end = start + 1 + Int(sketch.length) * 10
+    clips.push(Clip {
+      id,
+      target: sketch.target,
+      start,
+      end,
+      roll: sketch.roll,
+      detour: sketch.detour,
+    })
+  }
+
+  plan_of(clips, Mission { ..mission, orbits: 1 })
 }

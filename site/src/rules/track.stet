@@ -1,0 +1,35 @@
+import ./attitude { Attitude, rounding }
+
+// The craft's attitude at each whole second from 0. All that's drawn, checked or exported is read
+// from here, and only `steer` adds to it.
+pub type Track { pub readonly limit: F64, pub readonly attitudes: List<Attitude> }
+  claim @attitudes.size >= 1
+  // From one second to the next, the craft never turns by more than `limit` degrees.
+  claim every second in 1..@attitudes.size {
+    is_within_limit(@attitudes[second - 1], @attitudes[second], @limit)
+  }
+
+fn is_within_limit(from: Attitude, to: Attitude, limit: F64) -> Bool {
+  from.degrees_to(to) - limit <= rounding
+}
+
+pub fn Track.new(first: Attitude, limit: F64) -> Track { Track { limit, attitudes: [first] } }
+pub fn Track.seconds(self) -> Size { @attitudes.size - 1 }
+pub fn Track.latest(self) -> Attitude { @attitudes[@seconds()] }
+
+// Flies one more second, turning toward `goal` as far as the limit allows.
+pub fn Track.steer(edit self, goal: Attitude) {
+  claim @attitudes.size == old @attitudes.size + 1
+
+  next = @latest().toward(goal, @limit)
+
+  // The prover can't follow sines, so each step is measured before it's kept.
+  if not is_within_limit(@latest(), next, @limit) { panic("a step broke the craft's rate limit") }
+  @attitudes.push(next)
+}
+
+pub fn Track.steer_until(edit self, second: Int, goal: Attitude) {
+  claim @seconds() == max(old @seconds(), second)
+
+  while @seconds() < second { @steer(goal) }
+}

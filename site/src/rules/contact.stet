@@ -1,0 +1,40 @@
+import ./flight { Flight }
+import ./spans { Span }
+
+// The seconds that begin or end with Earth behind the Moon.
+pub fn blackouts(flight: Flight) -> List<Span> {
+  claim every second in 0..flight.seconds() {
+    spans.covers(result, second)
+      == (flight.world.is_earth_hidden(second) or flight.world.is_earth_hidden(second + 1))
+  }
+
+  hidden = List.filled_by(flight.seconds() + 1, second => flight.world.is_earth_hidden(second))
+  spans.flagged(List.filled_by(flight.seconds(), second => hidden[second] or hidden[second + 1]))
+}
+
+// The parts of Earth clips in which the antenna has arrived, which leaves out any missing seconds.
+pub fn downlinks(flight: Flight) -> List<Span> {
+  flight.steps
+    .filter(step => step.activity is :point(clip) and clip.target is :earth)
+    .map(step => step.span)
+}
+
+// The seconds of `aimed` that count as contact.
+pub fn contacts(flight: Flight, aimed: [Span]) -> List<Span> {
+  claim every second in 0..flight.seconds() {
+    spans.covers(result, second)
+      == (spans.covers(aimed, second)
+        and not flight.world.is_earth_hidden(second)
+        and not flight.world.is_earth_hidden(second + 1))
+  }
+
+  // Earth is in view from the first instant of each contact to its last.
+  claim every contact in result {
+    every second in contact.start..=contact.end { not flight.world.is_earth_hidden(second) }
+  }
+
+  hidden = blackouts(flight)
+  spans.flagged(List.filled_by(flight.seconds(), second => {
+    spans.covers(aimed, second) and not spans.covers(hidden, second)
+  }))
+}

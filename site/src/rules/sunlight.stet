@@ -1,0 +1,44 @@
+import ./flight { Flight }
+import ./spans { Span }
+
+// Whether the Sun is inside the camera's keep-out cone at an instant. Unless the mission trusts the
+// Moon's shadow, that counts even when the Moon is in the way.
+pub fn is_blinded(flight: Flight, second: Int) -> Bool {
+  world = flight.world
+  if world.sun_angle(flight.attitude(second)) >= F64(world.mission.keep_out) { return false }
+  not (world.mission.trusts_shadow and world.is_in_shadow(second))
+}
+
+// The seconds that begin or end with the Sun in the camera. This reads only the track, so it can't
+// treat a turn or a hold differently from a clip.
+pub fn glare(flight: Flight) -> List<Span> {
+  claim every second in 0..flight.seconds() {
+    spans.covers(result, second) == (is_blinded(flight, second) or is_blinded(flight, second + 1))
+  }
+
+  // A flight that's called safe never has a sunlit camera inside the keep-out, even at its very
+  // end.
+  claim if result.is_empty() and flight.seconds() > 0 {
+    every second, attitude in flight.track.attitudes {
+      flight.world.sun_angle(attitude) >= F64(flight.world.mission.keep_out)
+        or flight.world.is_in_shadow(second)
+    }
+  }
+
+  blinded = List.filled_by(flight.seconds() + 1, second => is_blinded(flight, second))
+  spans.flagged(List.filled_by(flight.seconds(), second => blinded[second] or blinded[second + 1]))
+}
+
+pub fn shadows(flight: Flight) -> List<Span> {
+  spans.flagged(List.filled_by(flight.seconds(), second => flight.world.is_in_shadow(second)))
+}
+
+// The least angle between the camera and the Sun in a span, with both its ends included.
+pub fn closest_angle(flight: Flight, span: Span) -> F64 {
+  var closest = 180.0
+  for second in span.start..=span.end {
+    closest = min(closest, flight.world.sun_angle(flight.attitude(second)))
+  }
+
+  closest
+}

@@ -1,0 +1,94 @@
+import ./attitude { rounding }
+import ./clip { Clip }
+import ./contact
+import ./flight { Flight, Step }
+import ./moon { Crater }
+import ./spans { Span }
+import ./sunlight
+
+// A serious fault means that the plan can't be flown as it's drawn. The others only waste time.
+pub table Fault | label: Str              | is_serious: Bool {
+  glare         | "Sun in the camera"     | true
+  short_gap     | "Gap too short"         | true
+  lagging       | "Too fast to track"     | true
+  blackout      | "Earth behind the Moon" | false
+  below_horizon | "Below the horizon"     | false
+  dark          | "Crater in darkness"    | false
+}
+
+// A fault that begins at `start`, and takes up some seconds of one step.
+pub data Finding { fault: Fault, start: Size, seconds: Int, step: Step }
+
+// All that the checks say about a flight.
+pub data Review {
+  glare: List<Span>,
+  shadows: List<Span>,
+  blackouts: List<Span>,
+  contacts: List<Span>,
+  imaging_seconds: Int = 0,
+  findings: List<Finding> = [],
+}
+
+pub fn Review.new(flight: Flight) -> Review {
+  var review = Review {
+    glare: sunlight.glare(flight),
+    shadows: sunlight.shadows(flight),
+    blackouts: contact.blackouts(flight),
+    contacts: contact.contacts(flight, contact.downlinks(flight)),
+  }
+
+  for step in flight.steps { review.check(flight, step) }
+  review
+}
+
+pub fn Review.seconds_of(self, fault: Fault) -> Int {
+  @findings.filter(finding => finding.fault == fault).sum(finding => finding.seconds)
+}
+
+pub fn Review.findings_in(self, step: Step) -> List<Finding> {
+  @findings.filter(finding => finding.step.span == step.span)
+}
+
+pub fn Finding.summary(self) -> Text {
+  "{@fault.label} {if @fault is :short_gap { "by" } else { "for" }} {@seconds} s"
+}
+
+fn Review.check(edit self, flight: Flight, step: Step) {
+  @report(:glare, spans.within(@glare, step.span), step)
+  match step.activity {
+    :hold => {}
+    :turn(turn) => @report(:short_gap, [turn.overrun()], step)
+    :point(clip) => match clip.target {
+      :earth => @report(:blackout, spans.within(@blackouts, step.span), step)
+      :crater(crater) => @check_imaging(flight, step, clip, crater)
+    }
+  }
+}
+
+fn Review.report(edit self, fault: Fault, faulty: [Span], step: Step) {
+  seconds = spans.total(faulty)
+  if seconds > 0 {
+    @findings.push(Finding { fault, start: faulty[0].start, seconds, step })
+  }
+}
+
+fn Review.check_imaging(edit self, flight: Flight, step: Step, clip: Clip, crater: Crater) {
+  var spoiled = Map<Fault, Finding>()
+  for second in step.span.start..step.span.end {
+    if what_spoils(flight, clip, crater, second) is some(fault) {
+      spoiled.get_or_insert(fault, Finding { fault, start: second, seconds: 0, step }).seconds += 1
+    } else {
+      @imaging_seconds += 1
+    }
+  }
+
+  @findings.append(spoiled.values())
+}
+
+fn what_spoils(flight: Flight, clip: Clip, crater: Crater, second: Int) -> Fault? {
+  world = flight.world
+  if not world.can_see(crater, second) { return :below_horizon }
+  if flight.attitude(second).degrees_to(world.aim(clip, second)) > rounding { return :lagging }
+  if not world.is_sunlit(crater) { return :dark }
+  none
+}

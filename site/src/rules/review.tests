@@ -1,0 +1,45 @@
+import ./helpers { downlink, imaging, plain, plan_of, rolled }
+import ./mission { Mission }
+
+fn review_of(clips: [Clip], mission: Mission = plain) -> Review {
+  Review(Flight(plan_of(clips, mission)))
+}
+
+fn Review.lines(self) -> List<Text> {
+  @findings.map(finding => "{finding.start}: {finding.summary()}")
+}
+
+test "a turn can be both sunstruck and short of time" {
+  review =
+    review_of([rolled(1, 0, 100, 0), rolled(2, 300, 600, 170)], Mission { ..plain, turn_rate: 0.7 })
+  expect review.lines() == ["185: Sun in the camera for 87 s", "300: Gap too short by 43 s"]
+}
+
+test "the missing seconds aren't cut off at the end of a short clip" {
+  expect review_of([rolled(1, 0, 100, 0), rolled(2, 110, 140, -120)]).seconds_of(:short_gap) == 110
+}
+
+test "a downlink is told how much of it the Moon hides" {
+  expect review_of([downlink(1, 2000, 3000)]).lines() == ["2139: Earth behind the Moon for 861 s"]
+}
+
+test "a crater counts as imaged only until it sets" {
+  // Ptolemaeus is 9.2° behind the start, and sets 18.91° after it's passed, which is at 190.6 s.
+  review = review_of([imaging(1, :ptolemaeus, 0, 300)], Mission { ..plain, sun_longitude: 0 })
+  expect review.imaging_seconds == 191
+  expect review.lines() == ["191: Below the horizon for 109 s"]
+}
+
+test "a crater on the night side isn't imaged" {
+  review = review_of([imaging(1, :ptolemaeus, 0, 100)])
+  expect review.imaging_seconds == 0 and review.lines() == ["0: Crater in darkness for 100 s"]
+}
+
+test "a low pass outruns a slow craft" {
+  // Straight below, the ground goes by at 0.94° a second.
+  pass = [imaging(1, :peary, 1500, 2000)]
+  expect review_of(pass).seconds_of(:lagging) == 0
+  slow = review_of(pass, Mission { ..plain, turn_rate: 0.5 })
+  expect slow.seconds_of(:lagging) > 100
+  expect slow.imaging_seconds == 500 - slow.seconds_of(:lagging)
+}

@@ -1,0 +1,50 @@
+import ./clip { Clip, Detour }
+import ./flight { fly_turn }
+import ./pace
+import ./track { Track }
+import ./turn { Turn }
+import ./world { World }
+
+// A suggestion stays this many degrees outside the keep-out if it can, to survive small edits.
+const comfortable_margin = 3.0
+
+// The quickest detour on a grid of the sky that keeps the camera out of the Sun for the whole turn.
+// It never relies on the Moon's shadow.
+pub fn suggest(world: World, turn: Turn) -> Detour? {
+  keep_out = F64(world.mission.keep_out)
+  room = min(world.sun_angle(turn.from), world.sun_angle(turn.route.last.goal)) - keep_out
+  if room < 0.0 { return none }
+  least_angle = keep_out + min(comfortable_margin, room / 2.0)
+  options = grid(world)
+    .map(detour => Turn(world, turn.from, turn.start, Clip { ..turn.clip, detour }))
+    .filter(option => looks_clear(world, option, least_angle))
+    .sorted_by(option => option.needed())
+  (try options.first_where(option => stays_clear(world, option, least_angle))).clip.detour
+}
+
+fn grid(world: World) -> List<Detour> {
+  var detours = List<Detour>()
+  for sun_angle in world.mission.keep_out + 5..180 by 10 {
+    for bearing in -180..180 by 20 { detours.push(Detour { sun_angle, bearing }) }
+  }
+
+  detours
+}
+
+// A few glances along each leg rule out most options, which saves flying them.
+fn looks_clear(world: World, turn: Turn, least_angle: F64) -> Bool {
+  (corner, goal) = (turn.route.first.goal, turn.route.last.goal)
+  for degrees in 10..180 by 10 {
+    if world.sun_angle(turn.from.toward(corner, F64(degrees))) < least_angle { return false }
+    if world.sun_angle(corner.toward(goal, F64(degrees))) < least_angle { return false }
+  }
+
+  true
+}
+
+// An option is flown just as the real turn would be, so that the flight's own check agrees.
+fn stays_clear(world: World, turn: Turn, least_angle: F64) -> Bool {
+  var track = Track(turn.from, pace.to_degrees(world.rate))
+  fly_turn(edit track, turn, turn.needed())
+  track.attitudes.all(attitude => world.sun_angle(attitude) >= least_angle)
+}

@@ -1,8 +1,9 @@
+import ./attitude { Attitude }
 import ./clip { Clip, Detour }
 import ./flight { fly_turn }
 import ./pace
 import ./track { Track }
-import ./turn { Turn }
+import ./turn { Route, Turn }
 import ./world { World }
 
 // A suggestion stays this many degrees outside the keep-out if it can, to survive small edits.
@@ -16,10 +17,17 @@ pub fn suggest(world: World, turn: Turn) -> Detour? {
   if room < 0.0 { return none }
   least_angle = keep_out + min(comfortable_margin, room / 2.0)
   options = grid(world)
-    .map(detour => Turn(world, turn.from, turn.start, Clip { ..turn.clip, detour }))
-    .filter(option => looks_clear(world, option, least_angle))
-    .sorted_by(option => option.needed())
-  (try options.first_where(option => stays_clear(world, option, least_angle))).clip.detour
+    .map(detour => Clip { ..turn.clip, detour })
+    .map(clip => (clip, Route(world, turn.from, clip, turn.overrun().end)))
+    .sorted_by(((_, route)) => route.seconds())
+  for (clip, route) in options {
+    if not looks_clear(world, turn.from, route, least_angle) { continue }
+    if stays_clear(world, Turn(world, turn.from, turn.start, clip), least_angle) {
+      return clip.detour
+    }
+  }
+
+  none
 }
 
 fn grid(world: World) -> List<Detour> {
@@ -32,10 +40,10 @@ fn grid(world: World) -> List<Detour> {
 }
 
 // A few glances along each leg rule out most options, which saves flying them.
-fn looks_clear(world: World, turn: Turn, least_angle: F64) -> Bool {
-  (corner, goal) = (turn.route.first.goal, turn.route.last.goal)
+fn looks_clear(world: World, from: Attitude, route: Route, least_angle: F64) -> Bool {
+  (corner, goal) = (route.first.goal, route.last.goal)
   for degrees in 10..180 by 10 {
-    if world.sun_angle(turn.from.toward(corner, F64(degrees))) < least_angle { return false }
+    if world.sun_angle(from.toward(corner, F64(degrees))) < least_angle { return false }
     if world.sun_angle(corner.toward(goal, F64(degrees))) < least_angle { return false }
   }
 

@@ -15,12 +15,12 @@ pub data Mission is Json {
   altitude: Altitude = 500,
   inclination: Inclination = 80,
   node_longitude: Bearing = -15,
-  orbits: OrbitCount = 3,
+  orbits: OrbitCount = 2,
   sun_latitude: Latitude = 1,
-  sun_longitude: Bearing = 30,
+  sun_longitude: Bearing = 55,
   earth_latitude: Latitude = 0,
   earth_longitude: Bearing = 0,
-  turn_rate: TurnRate = 0.15,
+  turn_rate: TurnRate = 0.2,
   keep_out: KeepOut = 35,
   trusts_shadow: Bool = false,
 }

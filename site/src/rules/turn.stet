@@ -48,7 +48,7 @@ pub fn Turn.needed(self) -> Int {
 pub fn Turn.span(self) -> Span { Span { start: @start, end: @start + @needed() } }
 pub fn Turn.overrun(self) -> Span { Span { start: @clip.start, end: @clip.start + @missing } }
 
-fn Route.new(world: World, from: Attitude, clip: Clip, arrival: Int) -> Route {
+pub fn Route.new(world: World, from: Attitude, clip: Clip, arrival: Int) -> Route {
   goal = world.aim(clip, arrival)
   corner = if clip.detour is some(detour) {
     corner_at(waypoint(world, detour), from, goal)

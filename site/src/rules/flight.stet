@@ -51,6 +51,12 @@ pub fn Flight.rate_at(self, second: Int) -> F64 {
   @attitude(second).degrees_to(@attitude(min(second + 1, @seconds())))
 }
 
+pub fn Flight.fastest_rate(self, span: Span) -> F64 {
+  var fastest = 0.0
+  for second in span.start..span.end { fastest = max(fastest, @rate_at(second)) }
+  fastest
+}
+
 // Flies a turn on a track that has reached the turn's start, for at most `seconds`.
 pub fn fly_turn(edit track: Track, turn: Turn, seconds: Int) {
   (start, route) = (track.seconds(), turn.route)

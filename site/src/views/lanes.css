@@ -1,0 +1,21 @@
+svg { position: absolute; inset: 4px 0 0; width: 100%; height: calc(100% - 4px); overflow: visible; pointer-events: none; }
+polyline, line { fill: none; stroke-width: 1.5; stroke-linejoin: round; vector-effect: non-scaling-stroke; }
+
+.sun-lane polyline { stroke: var(--sun); }
+.sun-lane rect { fill: var(--fault); opacity: 0.17; }
+
+.rate-lane svg { top: 8px; height: calc(100% - 14px); }
+.rate-lane polyline { stroke: var(--turn); }
+.rate-lane line { stroke: var(--faint); stroke-width: 1; stroke-dasharray: 2 4; opacity: 0.6; }
+
+.band { position: absolute; inset-block: 0; min-width: 1px; container-type: inline-size; color: var(--faint); font-size: 11px; }
+.band span { display: block; padding: 1px 6px; overflow: hidden; text-overflow: ellipsis; white-space: nowrap; }
+@container (width < 52px) { .band span { display: none; } }
+
+.shadow { display: grid; align-content: end; background: #131a2c; }
+.glare { min-width: 2px; background: color-mix(in srgb, var(--fault) 45%, transparent); }
+.band.glare span { display: none; }
+
+.blackout, .contact { inset-block: 6px; }
+.blackout { background: repeating-linear-gradient(135deg, #1e2636 0 4px, #121823 4px 8px); }
+.contact { border-radius: 3px; background: var(--antenna); color: #04210f; font-weight: 600; }

@@ -1,0 +1,55 @@
+// The sample's times here were worked out separately, with rotation matrices.
+import test_tabs { BrowserTab, css, open_tab }
+
+with test_tabs
+
+// Measures the elements that match, and gives the seconds of the sample that they lie over.
+fn drawn(tab: BrowserTab, selector: Str) -> List<(F64, F64)> {
+  sheet = tab.bounding_box(css("#sheet"))
+  scale = 18_993.0 / sheet.width
+  tab.bounding_boxes(css(selector)).map(box => {
+    ((box.x - sheet.x) * scale, (box.x + box.width - sheet.x) * scale)
+  })
+}
+
+fn expect_drawn(tab: BrowserTab, selector: Str, expected: [(F64, F64)]) {
+  found = drawn(tab, selector)
+  expect found.size == expected.size
+  for i, (start, end) in expected {
+    expect (found[i].0 - start).abs() < 1.0 and (found[i].1 - end).abs() < 1.0
+  }
+}
+
+fn graph_of(tab: BrowserTab, lane: Str) -> List<(F64, F64)> {
+  points = tab.attribute(css("{lane} polyline"), "points") else panic("a graph has points")
+  points.words().list().filter_map(point => {
+    (x, y) = point.cut(',')
+    (try x.to_float(), try y?.to_float())
+  })
+}
+
+test "clips, turns and bands are drawn over their own seconds" {
+  tab = open_tab("/")
+  expect_drawn(tab, ".clip.downlink", [(2500.0, 3900.0), (11_500.0, 12_900.0)])
+  expect_drawn(tab, ".turn[aria-label*=Earth]", [(2000.0, 2744.0), (10_500.0, 11_322.0)])
+  expect_drawn(tab, ".missing", [(2500.0, 2744.0)])
+  expect_drawn(tab, ".blackout", [(3517.0, 6121.0), (13_013.0, 15_617.0)])
+  expect_drawn(tab, ".contact", [(2744.0, 3517.0), (11_500.0, 12_900.0)])
+  expect_drawn(tab, ".sun-lane .glare", [(13_086.0, 13_425.0)])
+  expect tab.texts(css(".missing")) == ["244 s missing"]
+}
+
+test "the Sun graph dips into the keep-out only in the sunstruck turn" {
+  dips = graph_of(open_tab("/"), ".sun-lane").filter(((_, y)) => y > 180.0 - 35.0)
+  expect dips.size >= 339 / 28 and dips.all(((x, _)) => 13_070.0 < x < 13_440.0)
+}
+
+test "the rate graph is at the limit in a turn, at rest in a hold, and never over the limit" {
+  points = graph_of(open_tab("/"), ".rate-lane")
+  expect points.size == 700
+  for (x, y) in points {
+    expect y >= 0.0
+    if 2000.0 < x < 2740.0 { expect y == 0.0 }
+    if 4500.0 < x < 7500.0 { expect y == 100.0 }
+  }
+}

@@ -1,0 +1,48 @@
+/* A block has no padding or border, so that its width is exactly its time. */
+.clip, .turn, .missing { position: absolute; min-width: 0; min-height: 0; padding: 0; border: 0; }
+
+.clip {
+  --color: var(--camera);
+  top: 22px;
+  height: 40px;
+  display: grid;
+  align-content: center;
+  gap: 0;
+  min-width: 2px;
+  overflow: hidden;
+  border-radius: 5px;
+  background: color-mix(in srgb, var(--color) 24%, var(--space));
+  box-shadow: inset 0 0 0 1px var(--color);
+  line-height: 1.25;
+  text-align: center;
+}
+
+.clip.downlink { --color: var(--antenna); }
+.clip strong, .clip small { overflow: hidden; font-size: 11px; text-overflow: ellipsis; white-space: nowrap; }
+.clip small { color: var(--color); }
+
+/* Turns run below the clips, so that one that overruns its gap is seen to overlap the next clip. */
+.turn { top: 64px; height: 14px; border-radius: 3px; background: var(--turn); cursor: pointer; }
+
+.missing {
+  top: 22px;
+  height: 56px;
+  min-width: 2px;
+  background: repeating-linear-gradient(135deg, #ff6b72b0 0 2px, transparent 2px 6px);
+  pointer-events: none;
+}
+
+.missing span {
+  position: absolute;
+  bottom: calc(100% + 3px);
+  padding: 0 5px;
+  border-radius: 3px;
+  background: var(--fault);
+  color: #2a0407;
+  font-size: 11px;
+  font-weight: 600;
+  line-height: 15px;
+  white-space: nowrap;
+}
+
+.pointing-lane :global(.glare) { top: 64px; height: 14px; background: var(--fault); pointer-events: none; }

@@ -1,5 +1,6 @@
 import icons { Icon }
 import widgets/tooltips
+import ./views/globe { Globe }
 import ./views/timeline { Timeline }
 import ./views/totals { Totals }
 
@@ -9,6 +10,7 @@ view Page() {
       <h1><Icon name={icons.satellite}/>"Lunar Orbiter " <span>"Pointing Timeline"</span></h1>
       <Totals/>
     </header>
+    <Globe/>
     <Timeline/>
     <tooltips.Tooltips/>
   </main>

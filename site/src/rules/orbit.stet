@@ -29,9 +29,14 @@ pub fn Orbit.position_after(self, laps: F64) -> Vector {
 pub fn Orbit.normal(self) -> Vector { @node.cross(@ahead) }
 pub fn Orbit.second_after(self, laps: F64) -> Int { (laps * @period).round().to_int_clamped() }
 
+// How much of a lap it takes to get from the node to the point that's nearest to a site.
+pub fn Orbit.laps_to(self, site: Vector) -> F64 {
+  (site.dot(@ahead).atan2(site.dot(@node)) / tau).floor_mod(1.0)
+}
+
 // The second in a lap, counting laps from 0, at which the craft is nearest to a site.
 pub fn Orbit.closest_approach(self, site: Vector, lap: Int) -> Int {
-  @second_after(F64(lap) + (site.dot(@ahead).atan2(site.dot(@node)) / tau).floor_mod(1.0))
+  @second_after(F64(lap) + @laps_to(site))
 }
 
 // The Moon doesn't spin in this model, so every lap climbs equally high over a site.

@@ -40,3 +40,13 @@ pub fn Compass.direction(self, angle: F64, bearing: F64) -> Vector {
 pub fn Compass.bearing_of(self, direction: Vector) -> F64 {
   direction.dot(@east).atan2(direction.dot(@north)).to_degrees()
 }
+
+// A compass for when only up matters.
+pub fn Compass.around(up: Vector) -> Compass {
+  Compass.at(90.0 - up.degrees_to(Vector { z: 1.0 }), up.y.atan2(up.x).to_degrees())
+}
+
+// Evenly spaced directions that are all `angle` degrees from up.
+pub fn Compass.ring(self, angle: F64, count: Size) -> List<Vector> {
+  List.filled_by(count, i => @direction(angle, 360.0 * F64(i) / F64(count)))
+}

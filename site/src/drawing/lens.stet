@@ -1,0 +1,73 @@
+import ../rules/moon
+import ../rules/orbit { Orbit }
+import ../rules/vector { Compass, Vector }
+import ./path { Point }
+
+// A view from far off along `eye.up`, centered on `focus`. `scale` is in picture units a kilometer.
+pub data Lens { eye: Compass, focus: Vector = Vector {}, scale: F64 }
+
+// How far the view has been swung, in degrees, and how far it has been zoomed.
+pub data Viewpoint { tilt: F64, spin: F64, zoom: F64 = 1.0 }
+
+pub fn Lens.on_orbit(orbit: Orbit, viewpoint: Viewpoint) -> Lens {
+  Lens {
+    eye: Compass.at(viewpoint.tilt, viewpoint.spin),
+    scale: 182.0 * viewpoint.zoom / orbit.radius,
+  }
+}
+
+// This flies beside the craft, with the ground below it.
+pub fn Lens.on_craft(orbit: Orbit, second: Int, viewpoint: Viewpoint) -> Lens {
+  position = orbit.position(second)
+  (zenith, side) = (position.unit(), -orbit.normal())
+  overhead = Compass { up: zenith, north: side, east: side.cross(zenith) }
+  up = overhead.direction(90.0 - viewpoint.tilt, -viewpoint.spin)
+  north = overhead.direction(-viewpoint.tilt, -viewpoint.spin)
+  scale = 0.19 * viewpoint.zoom
+  Lens {
+    eye: Compass { up, north, east: north.cross(up) },
+    focus: position - north * (45.0 / scale),
+    scale,
+  }
+}
+
+pub fn Lens.project(self, position: Vector) -> Point { @flatten(position - @focus) * @scale }
+
+pub fn Lens.flatten(self, direction: Vector) -> Point {
+  Point { x: direction.dot(@eye.east), y: -direction.dot(@eye.north) }
+}
+
+pub fn Lens.faces(self, direction: Vector) -> Bool { direction.dot(@eye.up) >= 0.0 }
+pub fn Lens.moon_disc(self) -> Text { path.circle(@project(Vector {}), moon.radius * @scale) }
+
+// A closed loop of unit vectors on the Moon's surface. Where it goes round the back, it follows the
+// limb.
+pub fn Lens.patch(self, ring: [Vector]) -> Text {
+  (center, radius) = (@project(Vector {}), moon.radius * @scale)
+  offsets = ring.map(
+    it => @flatten(it) * (radius / if @faces(it) { 1.0 } else { max(@flatten(it).length(), 1e-12) })
+  )
+  var outline = "M {(center + offsets[0]).pair()} "
+  for from in 0..ring.size {
+    to = (from + 1) % ring.size
+    if @faces(ring[from]) or @faces(ring[to]) {
+      outline.add("L ")
+    } else {
+      sweep = if offsets[from].cross(offsets[to]) > 0.0 { 1 } else { 0 }
+      outline.add("A {Point { x: radius, y: radius }.pair()} 0 0 {sweep} ")
+    }
+
+    outline.add("{(center + offsets[to]).pair()} ")
+  }
+
+  outline + "Z "
+}
+
+// The surface within `angle` of a point, to be filled by the even-odd rule.
+pub fn Lens.cap(self, center: Vector, angle: F64) -> Text {
+  edge = @patch(Compass.around(center).ring(angle, 60))
+
+  // The loop encloses the side that doesn't have the very back of the Moon, which may be the wrong
+  // one.
+  if center.degrees_to(-@eye.up) < angle { edge + @moon_disc() } else { edge }
+}

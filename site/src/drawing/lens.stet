@@ -23,12 +23,8 @@ pub fn Lens.on_craft(orbit: Orbit, second: Int, viewpoint: Viewpoint) -> Lens {
   overhead = Compass { up: zenith, north: side, east: side.cross(zenith) }
   up = overhead.direction(90.0 - viewpoint.tilt, -viewpoint.spin)
   north = overhead.direction(-viewpoint.tilt, -viewpoint.spin)
-  scale = 0.19 * viewpoint.zoom
-  Lens {
-    eye: Compass { up, north, east: north.cross(up) },
-    focus: position - north * (45.0 / scale),
-    scale,
-  }
+  eye = Compass { up, north, east: north.cross(up) }
+  Lens { eye, focus: position, scale: 0.17 * viewpoint.zoom }
 }
 
 pub fn Lens.project(self, position: Vector) -> Point { @flatten(position - @focus) * @scale }

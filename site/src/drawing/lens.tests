@@ -9,7 +9,7 @@ test "from Earth, north is up and east is to the right" {
 test "beside the craft, the ground is below and the craft flies to the right" (second: u16) {
   orbit = Orbit(plain)
   lens = Lens.on_craft(orbit, second, Viewpoint { tilt: 20.0, spin: 0.0 })
-  expect (lens.project(orbit.position(second)) - Point { y: -45.0 }).length() < 1e-6
+  expect lens.project(orbit.position(second)).length() < 1e-6
   expect lens.project(orbit.position(Int(second) + 10)).x > 1.0
   expect lens.project(Vector {}).y > 200.0
 }

@@ -40,3 +40,10 @@ pub fn hides(position: Vector, direction: Vector) -> Bool {
 
 // How many degrees `position` is above the horizon, for someone who stands at `site`.
 pub fn elevation(position: Vector, site: Vector) -> F64 { 90.0 - site.degrees_to(position - site) }
+
+// How far a ray along a unit vector goes before it meets the surface, if it does.
+pub fn distance_to_ground(position: Vector, direction: Vector) -> F64? {
+  if not hides(position, direction) { return none }
+  along = position.dot(direction)
+  -along - (radius * radius - (position.dot(position) - along * along)).sqrt()
+}

@@ -8,3 +8,13 @@ svg { position: absolute; width: 100%; height: 100%; cursor: grab; touch-action:
 .beacon.sun { fill: var(--sun); }
 .beacon.earth { fill: var(--antenna); }
 .beacon .depth { fill: var(--faint); font-size: 10px; }
+
+.ghostly { opacity: 0.35; }
+.segmented { position: absolute; top: 10px; left: 16px; }
+
+.legend { position: absolute; bottom: 10px; left: 16px; margin: 0; padding: 4px 8px; border-radius: var(--radius); background: #05070dd0; color: var(--faint); font-size: 11.5px; list-style: none; pointer-events: none; }
+.legend li { margin: 0; }
+.legend li::before { content: "◀"; margin-right: 6px; }
+.camera::before { color: var(--camera); }
+.antenna::before { color: var(--antenna); }
+.keep-out::before { color: var(--sun); }

@@ -5,7 +5,15 @@ import ../drawing/scenery
 import ../rules/moon { Crater }
 import ../rules/vector { Vector }
 import ../state/planner
+import ../state/playback
+import ./craft_picture { CraftPicture }
 import ./moon_picture { MoonPicture }
+
+// The view starts from `tilt` and `spin`, and draws the craft at `craft_size`.
+table Vantage | label: Str    | tilt: F64 | spin: F64 | craft_size: F64 {
+  orbit       | "Whole orbit" | 14.0      | 36.0      | 6.5
+  chase       | "Ride along"  | 30.0      | 22.0      | 13.0
+}
 
 live world = planner.flight.world
 
@@ -14,9 +22,13 @@ live targets = Crater.all.filter(crater => {
 })
 
 pub view Globe() {
-  var viewpoint = Viewpoint { tilt: 16.0, spin: 22.0 }
+  var vantage = Vantage.orbit
+  var viewpoint = Vantage.orbit.viewpoint()
   var pointers = gestures.Pointers.new()
-  live lens = Lens.on_orbit(@world.orbit, @viewpoint)
+  live lens = match @vantage {
+    :orbit => Lens.on_orbit(@world.orbit, @viewpoint)
+    :chase => Lens.on_craft(@world.orbit, playback.second, @viewpoint)
+  }
 
   fn follow(motion: gestures.Motion) {
     @viewpoint = Viewpoint {
@@ -37,18 +49,42 @@ pub view Globe() {
       on.pointercancel={@pointers.cancel(event)}
       on.wheel.prevent={follow(gestures.wheel(event, always_zooms: true))}
     >
-      <Scene lens={@lens}/>
+      <Scene lens={@lens} craft_size={@vantage.craft_size}/>
     </svg>
+    <div class="segmented" role="group" aria-label="View">
+      for choice in Vantage.all {
+        <button
+          class="small"
+          aria-pressed={@vantage == choice}
+          on.click={(@vantage, @viewpoint) = (choice, choice.viewpoint())}
+        >
+          {choice.label}
+        </button>
+      }
+    </div>
+    <ul class="legend">
+      <li class="camera">"Camera"</li>
+      <li class="antenna">"Antenna"</li>
+      <li class="keep-out">"Sun keep-out"</li>
+    </ul>
   </section>
 }
 
-view Scene(lens: Lens) {
+fn Vantage.viewpoint(self) -> Viewpoint { Viewpoint { tilt: @tilt, spin: @spin } }
+
+// On the far half of its orbit the craft is drawn under the Moon, with a ghost on top to find it
+// by.
+view Scene(lens: Lens, craft_size: F64) {
+  live is_far = not lens.faces(@world.orbit.position(playback.second))
+
   <path class="stars" d={scenery.stars}/>
   <path class="orbit" d={half_orbit(lens, 0.5)}/>
+  if @is_far { <CraftPicture lens={lens} size={craft_size}/> }
   <MoonPicture lens={lens} sun={@world.sun.up} named={@targets}/>
   <path class="orbit" d={half_orbit(lens, 0.0)}/>
   <Beacon lens={lens} direction={@world.sun.up} name="Sun" kind="sun"/>
   <Beacon lens={lens} direction={@world.earth.up} name="Earth" kind="earth"/>
+  <g class.ghostly={@is_far}><CraftPicture lens={lens} size={craft_size}/></g>
 }
 
 // The half of the orbit whose middle is `laps` on from the point that's nearest to the eye.
@@ -65,7 +101,7 @@ view Beacon(lens: Lens, direction: Vector, name: Str, kind: Literal) {
   toward = if flat.length() > 1e-6 { flat / flat.length() } else { Point { x: 1.0 } }
   depth = direction.dot(lens.eye.up)
 
-  <g class="beacon {kind}" transform="translate({toward.x * 222.0} {toward.y * 185.0})">
+  <g class="beacon {kind}" transform="translate({toward.x * 205.0} {toward.y * 178.0})">
     <circle r="14" opacity="0.18"/>
     <circle r="7"/>
     <text y="27">{name}</text>

@@ -1,5 +1,6 @@
 // The sample's times here were worked out separately, with rotation matrices.
 import test_tabs { BrowserTab, css, open_tab }
+import ./page_helpers
 
 with test_tabs
 
@@ -21,11 +22,7 @@ fn expect_drawn(tab: BrowserTab, selector: Str, expected: [(F64, F64)]) {
 }
 
 fn graph_of(tab: BrowserTab, lane: Str) -> List<(F64, F64)> {
-  points = tab.attribute(css("{lane} polyline"), "points") else panic("a graph has points")
-  points.words().list().filter_map(point => {
-    (x, y) = point.cut(',')
-    (try x.to_float(), try y?.to_float())
-  })
+  page_helpers.points(tab, "{lane} polyline", "points").map(point => (point.x, point.y))
 }
 
 test "clips, turns and bands are drawn over their own seconds" {

@@ -24,7 +24,7 @@ pub view MoonPicture(lens: Lens, sun: Vector, named: [Crater]) {
   for crater in named {
     if lens.faces(crater.position()) {
       place = lens.project(crater.position())
-      <path class="target" d={lens.patch(rim(crater))}/>
+      <path class="target {crater.name}" d={lens.patch(rim(crater))}/>
       <text
         class="crater-name"
         x={place.x}

@@ -22,7 +22,7 @@ view ClipBlock(clip: Clip) {
     aria-label="{clip.target.label()}, {clock.show_span(clip.span())}"
   >
     <strong>{clip.target.label()}</strong>
-    <small>{clock.show(clip.span().seconds())}</small>
+    <small>"{clip.span().seconds()} s"</small>
   </button>
 }
 

@@ -1,0 +1,46 @@
+import test_tabs { BrowserTab, css, open_tab }
+import ./page_helpers { middle, points }
+
+with test_tabs
+
+fn footprint(tab: BrowserTab) -> Point { middle(points(tab, ".cone.camera .mouth")) }
+
+test "the camera's cone stays on its crater as the craft flies over, from either vantage" {
+  tab = open_tab("/")
+  for vantage in ["Whole orbit", "Ride along"] {
+    tab.click(vantage)
+    for second in ["1100", "1400", "1700"] {
+      tab.type("Time", second)
+      expect (footprint(tab) - middle(points(tab, ".target.plato"))).length() < 3.0
+    }
+  }
+}
+
+test "in a downlink, the antenna's cone points at Earth's side of the picture" {
+  tab = open_tab("/")
+  tab.type("Time", "11600")
+  offset = middle(points(tab, ".cone.antenna .mouth")) - points(tab, ".sunbeam")[0]
+
+  // From 14° north and 36° east, Earth lies sin 36° to the left and sin 14° × cos 36° down.
+  expect offset.x < 0.0 and (offset.y / offset.x + 0.1957 / 0.5878).abs() < 0.01
+}
+
+test "the keep-out cone turns red just while the Sun is inside it" {
+  tab = open_tab("/")
+  for (second, is_red) in [(13_086, false), (13_087, true), (13_424, true), (13_425, false)] {
+    tab.type("Time", "{second}")
+    expect (tab.count(css(".craft.blinded")) > 0) == is_red
+  }
+}
+
+test "dragging swings the view, and its button puts it back" {
+  tab = open_tab("/")
+  before = footprint(tab)
+  tab.point_at(css(".globe > svg"), 0.0, 0.0)
+  tab.pointer_down()
+  tab.point_at(css(".globe > svg"), 80.0, 0.0)
+  tab.pointer_up()
+  expect footprint(tab).x > before.x + 20.0
+  tab.click("Whole orbit")
+  expect footprint(tab) == before
+}

@@ -1,14 +1,31 @@
 import icons { Icon }
 import widgets/tooltips
+import ./state/planner
+import ./views/commands
 import ./views/globe { Globe }
+import ./views/icon_button { IconButton }
 import ./views/timeline { Timeline }
 import ./views/totals { Totals }
 
 view Page() {
-  <main class="dark desk">
+  <main class="dark desk" on.keydown={commands.press(event)}>
     <header>
       <h1><Icon name={icons.satellite}/>"Lunar Orbiter " <span>"Pointing Timeline"</span></h1>
       <Totals/>
+      <div class="row">
+        <IconButton
+          icon={icons.undo_2}
+          label="Undo"
+          disabled={not planner.can_undo}
+          on.click={planner.undo()}
+        />
+        <IconButton
+          icon={icons.redo_2}
+          label="Redo"
+          disabled={not planner.can_redo}
+          on.click={planner.redo()}
+        />
+      </div>
     </header>
     <Globe/>
     <Timeline/>

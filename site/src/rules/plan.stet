@@ -1,4 +1,5 @@
 import json { Json }
+import ./clip { Clip }
 import ./mission { Mission }
 import ./orbit { Orbit }
 import ./schedule { Schedule }
@@ -11,4 +12,10 @@ pub fn Plan.seconds(self) -> Size {
   claim every clip in @schedule.clips { clip.end <= result }
 
   max(Orbit(@mission).second_after(F64(@mission.orbits)), @schedule.end())
+}
+
+// Returns none if the clip would overlap another.
+pub fn Plan.with_clip(self, clip: Clip) -> Plan? {
+  var changed = self
+  if changed.schedule.put(clip) { changed } else { none }
 }

@@ -45,7 +45,11 @@ pub fn Turn.needed(self) -> Int {
   if @missing > 0 { @gap() + @missing } else { @route.seconds() }
 }
 
-pub fn Turn.span(self) -> Span { Span { start: @start, end: @start + @needed() } }
+// The seconds that are flown. A turn that outlasts its clip is given up when that ends.
+pub fn Turn.span(self) -> Span {
+  Span { start: @start, end: min(@start + @needed(), @clip.end) }
+}
+
 pub fn Turn.overrun(self) -> Span { Span { start: @clip.start, end: @clip.start + @missing } }
 
 pub fn Route.new(world: World, from: Attitude, clip: Clip, arrival: Int) -> Route {

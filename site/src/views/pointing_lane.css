@@ -15,14 +15,38 @@
   box-shadow: inset 0 0 0 1px var(--color);
   line-height: 1.25;
   text-align: center;
+  cursor: grab;
+  touch-action: none;
 }
+
+/* These are the edges that trim a clip. */
+.clip::before, .clip::after { content: ""; position: absolute; inset-block: 0; width: min(8px, 25%); cursor: ew-resize; }
+.clip::before { left: 0; }
+.clip::after { right: 0; }
+.clip:hover::before, .clip:hover::after { background: var(--color); opacity: 0.5; }
+
+[aria-pressed="true"] { outline: 2px solid white; outline-offset: 0; }
 
 .clip.downlink { --color: var(--antenna); }
 .clip strong, .clip small { overflow: hidden; font-size: 11px; text-overflow: ellipsis; white-space: nowrap; }
 .clip small { color: var(--color); }
 
 /* Turns run below the clips, so that one that overruns its gap is seen to overlap the next clip. */
-.turn { top: 64px; height: 14px; border-radius: 3px; background: var(--turn); cursor: pointer; }
+.turn {
+  top: 64px;
+  height: 14px;
+  display: block;
+  overflow: hidden;
+  border-radius: 3px;
+  background: var(--turn);
+  color: #150b3d;
+  font-size: 10px;
+  font-weight: 600;
+  line-height: 14px;
+  text-align: center;
+  white-space: nowrap;
+  cursor: pointer;
+}
 
 .missing {
   top: 22px;
@@ -45,4 +69,6 @@
   white-space: nowrap;
 }
 
-.pointing-lane :global(.glare) { top: 64px; height: 14px; background: var(--fault); pointer-events: none; }
+.missing .leftward { right: 100%; }
+
+.pointing-lane :global(.glare) { pointer-events: none; }

@@ -1,47 +1,103 @@
+import page
 import ../rules/clip { Clip }
 import ../rules/clock
-import ../rules/spans { Span }
+import ../rules/placing { Grip }
 import ../rules/turn { Turn }
 import ../state/planner
+import ../state/selection
 import ./lanes { Bands, percent }
+
+// These are in pixels. A press has to move a little to be a drag, so that a click changes nothing.
+const drag_threshold = 4.0
+const edge_width = 8.0
+
+// How a clip is held. `from_x` is where the pointer went down.
+data Hold { grip: Grip, from_x: F64, seconds_per_pixel: F64, has_moved: Bool = false }
 
 pub view PointingLane() {
   <div class="lane pointing-lane">
-    for clip in planner.plan.schedule.clips { <ClipBlock clip={clip}/> }
+    // The blocks keep their settled order, since one that moved in the page would lose the pointer.
+    for settled in planner.settled.schedule.clips {
+      <ClipBlock clip={planner.plan.schedule.get(settled.id) else settled}/>
+    }
     for turn in planner.flight.turns key turn.clip.id { <TurnBlock turn={turn}/> }
     <Bands spans={planner.review.glare} kind="glare" label="Sun in the camera"/>
   </div>
 }
 
 view ClipBlock(clip: Clip) {
+  var hold: Hold? = none
+
+  fn press(event: PointerEvent) {
+    event.stop_propagation()
+    if event.button != 0 { return }
+    sheet = page.rect("#sheet") else return
+    seconds_per_pixel = F64(planner.seconds) / sheet.width
+    @hold = Hold { grip: grip_at(event), from_x: event.client_x, seconds_per_pixel }
+    planner.grab(planner.settled.schedule.get(clip.id) else return)
+  }
+
+  fn move(event: PointerEvent) {
+    grabbed = planner.grabbed else return
+    held = @hold else return
+    pixels = event.client_x - held.from_x
+    if grabbed.id != clip.id or not (held.has_moved or pixels.abs() >= drag_threshold) { return }
+    seconds = (pixels * held.seconds_per_pixel).round().to_int_clamped()
+    planner.drag_to(
+      placing.dragged(planner.settled.schedule, grabbed, held.grip, seconds, planner.seconds)
+    )
+    @hold = Hold { ..held, has_moved: true }
+  }
+
   <button
     class="plain clip"
     class.downlink={clip.target is :earth}
     style.left="{percent(clip.start)}%"
     style.width="{percent(clip.span().seconds())}%"
     aria-label="{clip.target.label()}, {clock.show_span(clip.span())}"
+    aria-pressed={selection.clip?.id == clip.id}
+    on.pointerdown={press(event)}
+    on.pointermove={move(event)}
+    on.pointerup={
+      @hold = none
+      planner.drop()
+    }
+    on.pointercancel={
+      @hold = none
+      planner.cancel_drag()
+    }
+    on.click={selection.select_clip(clip)}
   >
     <strong>{clip.target.label()}</strong>
     <small>"{clip.span().seconds()} s"</small>
   </button>
 }
 
-view TurnBlock(turn: Turn) {
-  flown = Span { start: turn.start, end: min(turn.span().end, turn.clip.end) }
+fn grip_at(event: PointerEvent) -> Grip {
+  edge = min(edge_width, event.width / 4.0)
+  if event.x < edge { :start } else if event.x > event.width - edge { :end } else { :whole }
+}
 
+view TurnBlock(turn: Turn) {
   <button
     class="plain turn"
-    style.left="{percent(flown.start)}%"
-    style.width="{percent(flown.seconds())}%"
-    aria-label="Turn to {turn.clip.target.label()}, {clock.show_span(flown)}"
-  ></button>
+    style.left="{percent(turn.start)}%"
+    style.width="{percent(turn.span().seconds())}%"
+    aria-label="Turn to {turn.clip.target.label()}, {clock.show_span(turn.span())}"
+    aria-pressed={selection.turn?.clip.id == turn.clip.id}
+    on.pointerdown={event.stop_propagation()}
+    on.click={selection.select_turn(turn)}
+  >
+    if turn.clip.detour is not none { "◆ " }
+    "{turn.route.degrees().to_fixed(0)}°"
+  </button>
   if turn.missing > 0 {
     <div
       class="missing"
       style.left="{percent(turn.clip.start)}%"
       style.width="{percent(turn.missing)}%"
     >
-      <span>"{turn.missing} s missing"</span>
+      <span class.leftward={percent(turn.clip.start) > 88.0}>"{turn.missing} s missing"</span>
     </div>
   }
 }

@@ -3,6 +3,7 @@ import page
 import ../rules/clock
 import ../state/planner
 import ../state/playback { Speed }
+import ./icon_button { IconButton }
 import ./lanes { EarthLane, RateLane, SunLane, percent }
 import ./pointing_lane { PointingLane }
 
@@ -16,24 +17,18 @@ pub view Timeline() {
     <div class="toolbar">
       <Transport/>
       <div class="row end">
-        <button
-          class="ghost icon"
-          aria-label="Zoom out"
-          data-tip="Zoom out"
+        <IconButton
+          icon={icons.zoom_out}
+          label="Zoom out"
           disabled={@zoom == 1}
           on.click={zoom_out()}
-        >
-          <Icon name={icons.zoom_out}/>
-        </button>
-        <button
-          class="ghost icon"
-          aria-label="Zoom in"
-          data-tip="Zoom in"
+        />
+        <IconButton
+          icon={icons.zoom_in}
+          label="Zoom in"
           disabled={@zoom == closest_zoom}
           on.click={zoom_in()}
-        >
-          <Icon name={icons.zoom_in}/>
-        </button>
+        />
       </div>
     </div>
     <LaneNames/>

@@ -1,0 +1,30 @@
+import ../rules/clip { Clip }
+import ../rules/spans { Span }
+import ../rules/turn { Turn }
+import ./planner
+import ./playback
+
+// A turn is known by the id of the clip that it leads to.
+type Choice = nothing | clip(Int) | turn(Int)
+
+var choice = Choice.nothing
+
+pub live clip: Clip? = if @choice is :clip(id) { planner.plan.schedule.get(id) } else { none }
+pub live turn: Turn? = if @choice is :turn(id) { planner.flight.turn_into(id) } else { none }
+
+pub fn clear() { @choice = :nothing }
+
+pub fn select_clip(clip: Clip) {
+  @choice = :clip(clip.id)
+  visit(clip.span())
+}
+
+pub fn select_turn(turn: Turn) {
+  @choice = :turn(turn.clip.id)
+  visit(turn.span())
+}
+
+// The pictures show the playhead's second, so it has to be inside what's selected.
+fn visit(span: Span) {
+  if not span.has(playback.second) { playback.seek((span.start + span.end) / 2) }
+}

@@ -15,6 +15,7 @@
   --rule: #232c3d;
   --ink: #e6ebf4;
   --faint: #93a0b6;
+  --popover: var(--raised);
   --font-size: 14px;
   --spacing: 3.5px;
   --radius: 7px;
@@ -58,3 +59,7 @@ dt { color: var(--faint); font-size: 11px; font-weight: 400; }
 
 .totals { display: flex; gap: 28px; line-height: 1.3; white-space: nowrap; }
 .totals dd { font-size: 15px; font-weight: 600; }
+
+.crater-menu button { min-width: 230px; }
+.crater-menu small { margin-left: auto; }
+.crater-menu small:not(.good) { color: var(--faint); }

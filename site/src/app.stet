@@ -1,4 +1,5 @@
 import icons { Icon }
+import widgets/toasts
 import widgets/tooltips
 import ./state/planner
 import ./views/commands
@@ -29,6 +30,7 @@ view Page() {
     </header>
     <Globe/>
     <Timeline/>
+    <toasts.ToastList/>
     <tooltips.Tooltips/>
   </main>
 }

@@ -5,6 +5,7 @@ import ../rules/flight { Flight }
 import ../rules/plan { Plan }
 import ../rules/review { Review }
 import ../rules/sample
+import ../rules/world { World }
 
 // A clip that's being dragged, as it was when it was grabbed and as it is now.
 data Drag { grabbed: Clip, moved: Clip }
@@ -23,6 +24,7 @@ pub live plan = if @drag is some(drag) {
 }
 
 pub live grabbed = @drag?.grabbed
+pub live world = World(@settled.mission)
 pub live flight = Flight(@plan)
 pub live review = Review(@flight)
 

@@ -11,21 +11,20 @@ import ../state/playback
 const camera_cone = 7.0
 const antenna_cone = 5.0
 
-live world = planner.flight.world
-live position = @world.orbit.position(playback.second)
+live position = planner.world.orbit.position(playback.second)
 live attitude = planner.flight.attitude(playback.second)
 
 // `size` is half the width of the craft's body, in picture units.
 pub view CraftPicture(lens: Lens, size: F64) {
   reach = size * 9.0 / lens.scale
-  to_horizon = (@world.orbit.radius.powi(2) - moon.radius.powi(2)).sqrt()
+  to_horizon = (planner.world.orbit.radius.powi(2) - moon.radius.powi(2)).sqrt()
 
   <g class="craft" class.blinded={sunlight.is_blinded(planner.flight, playback.second)}>
     <Cone
       lens={lens}
       kind="keep-out"
       axis={@attitude.camera()}
-      angle={F64(@world.mission.keep_out)}
+      angle={F64(planner.world.mission.keep_out)}
       reach={reach}
     />
     <Cone
@@ -42,11 +41,11 @@ pub view CraftPicture(lens: Lens, size: F64) {
       angle={antenna_cone}
       reach={reach * 1.5}
     />
-    if not @world.is_in_shadow(playback.second) {
-      sunward = @position + @world.sun.up * (reach * 1.5)
+    if not planner.world.is_in_shadow(playback.second) {
+      sunward = @position + planner.world.sun.up * (reach * 1.5)
       <path class="sunbeam" d={path.line([lens.project(@position), lens.project(sunward)])}/>
     }
-    for i, face in craft.faces(lens, @position, @attitude, @world.sun.up, size) key i {
+    for i, face in craft.faces(lens, @position, @attitude, planner.world.sun.up, size) key i {
       <path
         class="face"
         d={face.outline}

@@ -15,8 +15,6 @@ table Vantage | label: Str    | tilt: F64 | spin: F64 | craft_size: F64 {
   chase       | "Ride along"  | 30.0      | 22.0      | 13.0
 }
 
-live world = planner.flight.world
-
 live targets = Crater.all.filter(crater => {
   planner.plan.schedule.clips.any(clip => clip.target == :crater(crater))
 })
@@ -26,8 +24,8 @@ pub view Globe() {
   var viewpoint = Vantage.orbit.viewpoint()
   var pointers = gestures.Pointers.new()
   live lens = match @vantage {
-    :orbit => Lens.on_orbit(@world.orbit, @viewpoint)
-    :chase => Lens.on_craft(@world.orbit, playback.second, @viewpoint)
+    :orbit => Lens.on_orbit(planner.world.orbit, @viewpoint)
+    :chase => Lens.on_craft(planner.world.orbit, playback.second, @viewpoint)
   }
 
   fn follow(motion: gestures.Motion) {
@@ -75,23 +73,26 @@ fn Vantage.viewpoint(self) -> Viewpoint { Viewpoint { tilt: @tilt, spin: @spin }
 // On the far half of its orbit the craft is drawn under the Moon, with a ghost on top to find it
 // by.
 view Scene(lens: Lens, craft_size: F64) {
-  live is_far = not lens.faces(@world.orbit.position(playback.second))
+  live is_far = not lens.faces(planner.world.orbit.position(playback.second))
 
   <path class="stars" d={scenery.stars}/>
   <path class="orbit" d={half_orbit(lens, 0.5)}/>
   if @is_far { <CraftPicture lens={lens} size={craft_size}/> }
-  <MoonPicture lens={lens} sun={@world.sun.up} named={@targets}/>
+  <MoonPicture lens={lens} sun={planner.world.sun.up} named={@targets}/>
   <path class="orbit" d={half_orbit(lens, 0.0)}/>
-  <Beacon lens={lens} direction={@world.sun.up} name="Sun" kind="sun"/>
-  <Beacon lens={lens} direction={@world.earth.up} name="Earth" kind="earth"/>
+  <Beacon lens={lens} direction={planner.world.sun.up} name="Sun" kind="sun"/>
+  <Beacon lens={lens} direction={planner.world.earth.up} name="Earth" kind="earth"/>
   <g class.ghostly={@is_far}><CraftPicture lens={lens} size={craft_size}/></g>
 }
 
 // The half of the orbit whose middle is `laps` on from the point that's nearest to the eye.
 fn half_orbit(lens: Lens, laps: F64) -> Text {
-  middle = @world.orbit.laps_to(lens.eye.up) + laps
+  middle = planner.world.orbit.laps_to(lens.eye.up) + laps
   path.line(
-    List.filled_by(61, i => lens.project(@world.orbit.position_after(middle + F64(i - 30) / 120.0)))
+    List.filled_by(
+      61,
+      i => lens.project(planner.world.orbit.position_after(middle + F64(i - 30) / 120.0)),
+    )
   )
 }
 

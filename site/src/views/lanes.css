@@ -19,3 +19,5 @@ polyline, line { fill: none; stroke-width: 1.5; stroke-linejoin: round; vector-e
 .blackout, .contact { inset-block: 6px; }
 .blackout { background: repeating-linear-gradient(135deg, #1e2636 0 4px, #121823 4px 8px); }
 .contact { border-radius: 3px; background: var(--antenna); color: #04210f; font-weight: 600; }
+
+.in-view { background: #ffffff12; }

@@ -1,6 +1,7 @@
 import page
 import ../rules/clip { Clip }
 import ../rules/clock
+import ../rules/openings
 import ../rules/placing { Grip }
 import ../rules/turn { Turn }
 import ../state/planner
@@ -15,7 +16,13 @@ const edge_width = 8.0
 data Hold { grip: Grip, from_x: F64, seconds_per_pixel: F64, has_moved: Bool = false }
 
 pub view PointingLane() {
+  live target = selection.clip?.target
+  live passes = @target.map(it => openings.in_view(planner.world, it, planner.seconds)) else []
+
   <div class="lane pointing-lane">
+    if planner.plan.schedule.clips.is_empty() { <p>"Add a crater or a downlink to begin."</p> }
+    <Bands spans={@passes} kind="in-view" label="{@target?.label() else ""} in view"/>
+
     // The blocks keep their settled order, since one that moved in the page would lose the pointer.
     for settled in planner.settled.schedule.clips {
       <ClipBlock clip={planner.plan.schedule.get(settled.id) else settled}/>

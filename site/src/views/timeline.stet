@@ -3,6 +3,7 @@ import page
 import ../rules/clock
 import ../state/planner
 import ../state/playback { Speed }
+import ./add_clip { AddClip }
 import ./icon_button { IconButton }
 import ./lanes { EarthLane, RateLane, SunLane, percent }
 import ./pointing_lane { PointingLane }
@@ -16,6 +17,7 @@ pub view Timeline() {
   <section class="timeline" aria-label="Timeline">
     <div class="toolbar">
       <Transport/>
+      <AddClip/>
       <div class="row end">
         <IconButton
           icon={icons.zoom_out}
@@ -122,7 +124,7 @@ fn reveal_playhead() {
 
 view Ruler() {
   spacing = tick_spacings.first_where(it => it * 12 * @zoom >= planner.seconds) else 7200
-  orbit = planner.flight.world.orbit
+  orbit = planner.world.orbit
 
   <div class="ruler">
     // The sheet takes the pointer, so this slider is for keyboards and screen readers.

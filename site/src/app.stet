@@ -5,6 +5,7 @@ import ./state/planner
 import ./views/commands
 import ./views/globe { Globe }
 import ./views/icon_button { IconButton }
+import ./views/sky_map { SkyMap }
 import ./views/timeline { Timeline }
 import ./views/totals { Totals }
 
@@ -29,6 +30,7 @@ view Page() {
       </div>
     </header>
     <Globe/>
+    <SkyMap/>
     <Timeline/>
     <toasts.ToastList/>
     <tooltips.Tooltips/>

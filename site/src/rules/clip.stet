@@ -32,6 +32,10 @@ pub fn Target.label(self) -> Text {
   }
 }
 
+pub fn Clip.title(self) -> Text {
+  if @target is :earth { "Downlink to Earth" } else { "Image {@target.label()}" }
+}
+
 pub fn Clip.span(self) -> Span { Span { start: @start, end: @end } }
 
 // Returns none if no clip could have these times.

@@ -11,6 +11,14 @@ import ./world { World }
 pub type Activity = hold | turn(Turn) | point(Clip)
 pub data Step { span: Span, activity: Activity }
 
+pub fn Step.title(self) -> Text {
+  match @activity {
+    :hold => "Hold"
+    :turn(turn) => turn.title()
+    :point(clip) => clip.title()
+  }
+}
+
 // What the craft really does with a plan.
 pub data Flight { world: World, track: Track, steps: List<Step> = [], turns: List<Turn> = [] }
 

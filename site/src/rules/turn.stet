@@ -39,6 +39,7 @@ fn can_arrive(world: World, from: Attitude, start: Int, clip: Clip, arrival: Int
   Route(world, from, clip, arrival).seconds() <= arrival - start
 }
 
+pub fn Turn.title(self) -> Text { "Turn to {@clip.target.label()}" }
 pub fn Turn.gap(self) -> Int { @clip.start - @start }
 
 pub fn Turn.needed(self) -> Int {

@@ -90,7 +90,7 @@ view TurnBlock(turn: Turn) {
     class="plain turn"
     style.left="{percent(turn.start)}%"
     style.width="{percent(turn.span().seconds())}%"
-    aria-label="Turn to {turn.clip.target.label()}, {clock.show_span(turn.span())}"
+    aria-label="{turn.title()}, {clock.show_span(turn.span())}"
     aria-pressed={selection.turn?.clip.id == turn.clip.id}
     on.pointerdown={event.stop_propagation()}
     on.click={selection.select_turn(turn)}

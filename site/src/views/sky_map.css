@@ -1,0 +1,24 @@
+.sky { grid-area: sky; display: grid; grid-template-rows: auto minmax(0, 1fr) auto; gap: 6px; padding: 14px 16px 10px; }
+h2 { margin: 0; font-size: 15px; }
+
+/* The map is kept square, so that a pointer's place on it is a simple share of its width. */
+.frame { container-type: size; display: grid; place-items: center; }
+svg { width: 100cqmin; font-size: 13px; text-anchor: middle; user-select: none; }
+
+.dome { fill: var(--space); }
+.moon { fill: #2a303e; fill-rule: evenodd; stroke: #59637a; }
+.ring { fill: none; stroke: #ffffff20; }
+.scale { fill: var(--faint); font-size: 11px; }
+.keep-out { fill: #ff6b7228; stroke: var(--fault); stroke-dasharray: 3 3; }
+.sun { fill: var(--sun); }
+.earth { fill: var(--antenna); }
+.eclipsed { opacity: 0.4; }
+
+.trail { fill: none; stroke: var(--camera); stroke-width: 2.5; stroke-linecap: round; stroke-linejoin: round; }
+.trail.turning { stroke: var(--turn); }
+.antenna { fill: none; stroke: var(--antenna); stroke-width: 2; }
+.camera { fill: var(--camera); stroke: white; stroke-width: 2; }
+.camera.blinded { fill: var(--fault); }
+
+.readouts { display: grid; grid-template-columns: repeat(3, 1fr); text-align: center; }
+.readouts dd { font-weight: 600; }

@@ -1,0 +1,33 @@
+import test_tabs { css, open_tab }
+import ./page_helpers { number, points }
+
+with test_tabs
+
+test "the readouts follow the playhead" {
+  tab = open_tab("/")
+  expect tab.texts(css(".sky h2, .readouts dd"))[..2] == ["Image Plato", "120.9°"]
+  tab.type("Time", "12000")
+  expect tab.texts(css(".sky h2, .readouts dd"))
+    == ["Downlink to Earth", "66.7°", "0.00°/s", "In contact"]
+  tab.type("Time", "13250")
+  expect tab.texts(css(".sky h2, .readouts dd"))
+    == ["Turn to Clavius", "16.2°", "0.20°/s", "Hidden"]
+}
+
+test "in its missing seconds, a downlink is still turning and has no contact" {
+  tab = open_tab("/")
+  tab.type("Time", "2743")
+  expect tab.texts(css(".sky h2")) == ["Turn to Earth"] and tab.is_visible("In view")
+  tab.press(".")
+  expect tab.is_visible("In contact")
+}
+
+test "the map draws the camera and its trail at their angles from the Sun" {
+  tab = open_tab("/")
+  tab.type("Time", "13250")
+  expect (number(tab, ".sky .camera", "cx").hypot(number(tab, ".sky .camera", "cy")) - 16.23).abs()
+    < 0.01
+  expect number(tab, ".sky .keep-out", "r") == 35.0
+  angles = points(tab, ".trail").map(point => point.length())
+  expect (angles[0] - 66.77).abs() < 0.1 and (angles.sorted()[0] - 16.19).abs() < 0.1
+}

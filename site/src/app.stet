@@ -5,6 +5,7 @@ import ./state/planner
 import ./views/commands
 import ./views/globe { Globe }
 import ./views/icon_button { IconButton }
+import ./views/side_panel { SidePanel }
 import ./views/sky_map { SkyMap }
 import ./views/timeline { Timeline }
 import ./views/totals { Totals }
@@ -32,6 +33,7 @@ view Page() {
     <Globe/>
     <SkyMap/>
     <Timeline/>
+    <SidePanel/>
     <toasts.ToastList/>
     <tooltips.Tooltips/>
   </main>

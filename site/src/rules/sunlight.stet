@@ -42,3 +42,6 @@ pub fn closest_angle(flight: Flight, span: Span) -> F64 {
 
   closest
 }
+
+// This rounds down, so that an angle just inside the keep-out never reads as being on its edge.
+pub fn show_angle(degrees: F64) -> Text { ((degrees * 10.0 + 1e-9).floor() / 10.0).to_fixed(1) }

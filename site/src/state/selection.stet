@@ -1,4 +1,6 @@
 import ../rules/clip { Clip }
+import ../rules/flight { Step }
+import ../rules/review { Finding }
 import ../rules/spans { Span }
 import ../rules/turn { Turn }
 import ./planner
@@ -22,6 +24,22 @@ pub fn select_clip(clip: Clip) {
 pub fn select_turn(turn: Turn) {
   @choice = :turn(turn.clip.id)
   visit(turn.span())
+}
+
+// A fault's first second may only end badly, so this goes to the end of that second.
+pub fn select_finding(finding: Finding) {
+  select_step(finding.step)
+  playback.seek(finding.start + 1)
+}
+
+pub fn select_step(step: Step) {
+  match step.activity {
+    :hold => clear()
+    :turn(turn) => select_turn(turn)
+    :point(clip) => select_clip(clip)
+  }
+
+  visit(step.span)
 }
 
 // The pictures show the playhead's second, so it has to be inside what's selected.

@@ -53,11 +53,10 @@ view Chart() {
 }
 
 view Readouts() {
-  // This rounds down, so that an angle just inside the keep-out never reads as being on its edge.
-  sun_angle = (planner.world.sun_angle(@attitude) * 10.0).floor() / 10.0
+  sun_angle = sunlight.show_angle(planner.world.sun_angle(@attitude))
 
   <dl class="readouts">
-    <div><dt>"Camera to Sun"</dt><dd class.bad={@is_blinded}>"{sun_angle.to_fixed(1)}°"</dd></div>
+    <div><dt>"Camera to Sun"</dt><dd class.bad={@is_blinded}>"{sun_angle}°"</dd></div>
     <div>
       <dt>"Turning at"</dt><dd>"{planner.flight.rate_at(playback.second).to_fixed(2)}°/s"</dd>
     </div>

@@ -1,0 +1,35 @@
+import ./flight { Flight }
+import ./helpers { Sketch, downlink, imaging, plan_of, rolled, sketched }
+import ./mission { Mission }
+import ./review { Review }
+
+fn first_remedy(clips: [Clip]) -> Remedy {
+  remedy_for(plan_of(clips), Review(Flight(plan_of(clips))).findings[0])
+}
+
+test "a sunstruck downlink is rolled to face the other way" {
+  expect first_remedy([rolled(1, 0, 99, 80)])
+    == :change("Roll away from the Sun", rolled(1, 0, 99, -90))
+}
+
+test "a clip is trimmed to its longest part in view, if it has one" {
+  expect first_remedy([downlink(1, 2000, 6000)]) is :change(_, clip)
+    and clip == downlink(1, 4928, 6000)
+  expect first_remedy([imaging(1, :plato, 4000, 4100)]) is :advice(_)
+}
+
+test "a remedy fits the plan, and clears its fault" (mission: Mission, from: Sketch, to: Sketch) {
+  set_time_limit(120s)
+  plan = sketched(mission, [from, to])
+  for finding in Review(Flight(plan)).findings {
+    :change(_, clip) = remedy_for(plan, finding) else continue
+    mended = Flight(plan.with_clip(clip) else panic("the remedy overlaps another clip"))
+    expect not Review(mended).findings.any(
+      it => it.fault == finding.fault and match it.step.activity {
+        :hold => false
+        :turn(turn) => it.fault is :short_gap and turn.clip.id == clip.id
+        :point(pointed) => pointed.id == clip.id
+      }
+    )
+  }
+}

@@ -1,0 +1,71 @@
+import icons { Icon }
+import widgets/toasts
+import ../rules/clip { Clip }
+import ../rules/clock
+import ../rules/detours
+import ../rules/remedies { remedy_for }
+import ../rules/review { Finding }
+import ../rules/spans { Span }
+import ../rules/sunlight
+import ../rules/turn { Turn }
+import ../state/planner
+import ../state/selection
+
+pub view Checks() {
+  if planner.review.findings.is_empty() {
+    closest =
+      sunlight.closest_angle(planner.flight, Span { start: 0, end: planner.flight.seconds() })
+    <div class="all-clear">
+      <Icon name={icons.circle_check}/>
+      <strong>"All checks pass"</strong>
+      <p>
+        "Each of the {planner.flight.seconds().with_commas()} seconds was checked. "
+        "The camera comes no closer to the Sun than {sunlight.show_angle(closest)}°."
+      </p>
+    </div>
+  } else {
+    <Findings findings={planner.review.findings.sorted_by(finding => Int(finding.fault))}/>
+  }
+}
+
+pub view Findings(findings: [Finding]) {
+  <ul class="findings" tabindex="-1">
+    for i, finding in findings key i {
+      <li class.serious={finding.fault.is_serious}>
+        <button class="plain" on.click={selection.select_finding(finding)}>
+          <strong>{finding.summary()}</strong>
+          <small>"{finding.step.title()}, at {clock.show(finding.start)}"</small>
+        </button>
+
+        // A mended finding gives its place to the next, which a double click mustn't mend too.
+        match remedy_for(planner.plan, finding) {
+          :change(label, clip) => <button
+            class="small"
+            on.click={if event.click_count < 2 { planner.put(clip) }}
+          >
+            {label}
+          </button>
+          :detour(turn) => <DetourButton turn={turn}/>
+          :advice(advice) => <p>{advice}</p>
+        }
+      </li>
+    }
+  </ul>
+}
+
+pub view DetourButton(turn: Turn) {
+  <button class="small" on.click={if event.click_count < 2 { add_detour(turn) }}>
+    <Icon name={icons.route}/>
+    if turn.clip.detour is none { "Add a detour" } else { "Find a safe detour" }
+  </button>
+}
+
+fn add_detour(turn: Turn) {
+  detour = detours.suggest(planner.world, turn) else {
+    why = "No detour was found that clears the Sun. Check the clips at each end of the turn."
+    return toasts.show(why, kind: :warning)
+  }
+
+  planner.put(Clip { ..turn.clip, detour })
+  selection.select_turn(turn)
+}

@@ -1,0 +1,39 @@
+import test_tabs { css, open_tab }
+import ../rules/helpers { plan_of, rolled }
+import ./page_helpers { block, open_plan }
+
+with test_tabs
+
+test "the sample's findings are listed worst first, and each leads to its moment" {
+  tab = open_tab("/")
+  expect tab.texts(css(".findings .plain")) == [
+    "Sun in the camera for 339 s Turn to Clavius, at 3:38:06",
+    "Gap too short by 244 s Turn to Earth, at 0:41:40",
+    "Earth behind the Moon for 383 s Downlink to Earth, at 0:58:37",
+  ]
+  tab.click(css(".findings .plain", showing: "Clavius"))
+  expect tab.attribute(block("Turn to Clavius"), "aria-pressed") == "true"
+  expect tab.count(css(".sky .blinded")) == 1
+}
+
+test "three clicks mend the sample" {
+  tab = open_tab("/")
+  tab.click("Start 244 s later")
+  tab.click("Trim to what's in view")
+  tab.click("Add a detour")
+  expect tab.texts(css(".totals dd")) == ["0 s", "0 s", "81 min 40 s", "36 min 13 s"]
+  expect tab.is_visible("Earth, 0:45:44 – 0:58:37")
+  expect tab.has_text(css(".all-clear"), "Each of the 18,993 seconds was checked.")
+}
+
+test "a double click mends just one finding" {
+  tab = open_tab("/")
+  tab.double_click("Start 244 s later")
+  expect tab.count(css(".findings li")) == 2
+}
+
+test "a turn that ends in the Sun says that no detour will do" {
+  tab = open_plan(plan_of([rolled(1, 0, 100, 0), rolled(2, 500, 600, 80)]))
+  tab.click("Add a detour")
+  expect tab.has_text(css(".toast"), "No detour was found") and tab.is_disabled("Undo")
+}

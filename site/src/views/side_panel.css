@@ -1,0 +1,1 @@
+aside { grid-area: side; padding: 16px; overflow: auto; }

@@ -1,0 +1,5 @@
+import ./checks { Checks }
+
+pub view SidePanel() {
+  <aside><Checks/></aside>
+}

@@ -53,6 +53,15 @@ pub fn Finding.summary(self) -> Text {
   "{@fault.label} {if @fault is :short_gap { "by" } else { "for" }} {@seconds} s"
 }
 
+// A short gap is found in a turn, but it's the clip that loses the time.
+pub fn Finding.concerns(self, clip: Clip) -> Bool {
+  match @step.activity {
+    :hold => false
+    :turn(turn) => @fault is :short_gap and turn.clip.id == clip.id
+    :point(pointed) => pointed.id == clip.id
+  }
+}
+
 fn Review.check(edit self, flight: Flight, step: Step) {
   @report(:glare, spans.within(@glare, step.span), step)
   match step.activity {

@@ -9,20 +9,36 @@ import ./playback
 // A turn is known by the id of the clip that it leads to.
 type Choice = nothing | clip(Int) | turn(Int)
 
+pub table Tab | label: Str {
+  checks      | "Checks"
+  details     | "Details"
+}
+
 var choice = Choice.nothing
+pub var tab = Tab.checks
 
 pub live clip: Clip? = if @choice is :clip(id) { planner.plan.schedule.get(id) } else { none }
 pub live turn: Turn? = if @choice is :turn(id) { planner.flight.turn_into(id) } else { none }
 
-pub fn clear() { @choice = :nothing }
+pub fn open(tab: Tab) { @tab = tab }
+
+pub fn clear() {
+  @choice = :nothing
+  if @tab is :details { @tab = :checks }
+}
+
+pub fn delete_clip() {
+  planner.remove(@clip?.id else return)
+  clear()
+}
 
 pub fn select_clip(clip: Clip) {
-  @choice = :clip(clip.id)
+  (@choice, @tab) = (:clip(clip.id), :details)
   visit(clip.span())
 }
 
 pub fn select_turn(turn: Turn) {
-  @choice = :turn(turn.clip.id)
+  (@choice, @tab) = (:turn(turn.clip.id), :details)
   visit(turn.span())
 }
 

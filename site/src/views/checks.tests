@@ -23,6 +23,7 @@ test "three clicks mend the sample" {
   tab.click("Add a detour")
   expect tab.texts(css(".totals dd")) == ["0 s", "0 s", "81 min 40 s", "36 min 13 s"]
   expect tab.is_visible("Earth, 0:45:44 – 0:58:37")
+  tab.click("Checks")
   expect tab.has_text(css(".all-clear"), "Each of the 18,993 seconds was checked.")
 }
 

@@ -28,7 +28,7 @@ pub fn press(event: KeyEvent) {
     :step(seconds) => playback.seek(playback.second + seconds)
     :zoom_in => timeline.zoom_in()
     :zoom_out => timeline.zoom_out()
-    :delete => if selection.clip is some(clip) { planner.remove(clip.id) }
+    :delete => selection.delete_clip()
     :cancel => if planner.grabbed is none { selection.clear() } else { planner.cancel_drag() }
     :undo => planner.undo()
     :redo => planner.redo()

@@ -35,3 +35,8 @@ pub fn middle(points: [Point]) -> Point {
   for point in points { sum += point }
   sum / F64(points.size)
 }
+
+pub fn enter(tab: BrowserTab, field: Str, text: Str) {
+  tab.type(field, text)
+  tab.press("enter")
+}

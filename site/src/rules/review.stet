@@ -45,8 +45,9 @@ pub fn Review.seconds_of(self, fault: Fault) -> Int {
   @findings.filter(finding => finding.fault == fault).sum(finding => finding.seconds)
 }
 
-pub fn Review.findings_in(self, step: Step) -> List<Finding> {
-  @findings.filter(finding => finding.step.span == step.span)
+// The findings of the step that has this span.
+pub fn Review.findings_in(self, span: Span) -> List<Finding> {
+  @findings.filter(finding => finding.step.span == span)
 }
 
 pub fn Finding.summary(self) -> Text {

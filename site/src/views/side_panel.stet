@@ -3,6 +3,7 @@ import ../state/planner
 import ../state/selection { Tab }
 import ./checks { Checks }
 import ./clip_details { ClipDetails }
+import ./turn_details { TurnDetails }
 
 pub view SidePanel() {
   <aside>
@@ -32,6 +33,8 @@ pub view SidePanel() {
 view Details() {
   if selection.clip is some(clip) {
     <ClipDetails key={clip.id} clip={clip}/>
+  } else if selection.turn is some(turn) {
+    <TurnDetails key={turn.clip.id} turn={turn}/>
   } else {
     <p class="hint">
       "Select a clip or a turn on the timeline. Drag a clip to move it, or its edge to trim it."

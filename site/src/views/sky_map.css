@@ -3,12 +3,14 @@ h2 { margin: 0; font-size: 15px; }
 
 /* The map is kept square, so that a pointer's place on it is a simple share of its width. */
 .frame { container-type: size; display: grid; place-items: center; }
-svg { width: 100cqmin; font-size: 13px; text-anchor: middle; user-select: none; }
+svg { width: 100cqmin; overflow: visible; font-size: 13px; text-anchor: middle; user-select: none; }
 
 .dome { fill: var(--space); }
 .moon { fill: #2a303e; fill-rule: evenodd; stroke: #59637a; }
 .ring { fill: none; stroke: #ffffff20; }
 .scale { fill: var(--faint); font-size: 11px; }
+.moon-name { fill: var(--faint); }
+.camera-name { fill: white; font-size: 12px; }
 .keep-out { fill: #ff6b7228; stroke: var(--fault); stroke-dasharray: 3 3; }
 .sun { fill: var(--sun); }
 .earth { fill: var(--antenna); }
@@ -22,3 +24,6 @@ svg { width: 100cqmin; font-size: 13px; text-anchor: middle; user-select: none; 
 
 .readouts { display: grid; grid-template-columns: repeat(3, 1fr); text-align: center; }
 .readouts dd { font-weight: 600; }
+
+.steering { cursor: crosshair; touch-action: none; }
+.waypoint { fill: var(--turn); stroke: white; stroke-width: 2; cursor: grab; }

@@ -1,8 +1,14 @@
+import ../drawing/path { Point }
 import ../drawing/sky
+import ../rules/clip { Clip }
 import ../rules/spans
 import ../rules/sunlight
 import ../state/planner
 import ../state/playback
+import ../state/selection
+
+// The map is 360° across, and has a margin.
+const map_width = 380.0
 
 live step = planner.flight.step_at(playback.second)
 live attitude = planner.flight.attitude(playback.second)
@@ -17,39 +23,88 @@ pub view SkyMap() {
 }
 
 view Chart() {
-  live earth = sky.place(planner.world.sun, planner.world.earth.up)
-  live camera = sky.place(planner.world.sun, @attitude.camera())
-  live antenna = sky.place(planner.world.sun, @attitude.antenna())
-  live nadir = sky.place(planner.world.sun, -planner.world.orbit.position(playback.second))
-  live trail = sky.camera_path(planner.flight, @step.span)
+  var is_steering = false
+
+  // While a turn is selected, a press puts its detour under the pointer.
+  fn press(event: PointerEvent) {
+    if event.button != 0 { return }
+    planner.grab(selection.turn?.clip else return)
+    @is_steering = true
+    steer(event)
+  }
 
   <svg
-    viewBox="-190 -190 380 380"
+    viewBox="{-map_width / 2.0} {-map_width / 2.0} {map_width} {map_width}"
     role="img"
     aria-label="Where the camera points, on a map of the sky around the Sun"
-  >
-    <circle class="dome" r="180"/>
-    <path class="moon" d={sky.moon_outline(planner.world, playback.second)}/>
-    <text class="scale" x={@nadir.x * 0.9} y={@nadir.y * 0.9}>"Moon"</text>
-    for angle in [60, 120, 180] {
-      <circle class="ring" r={angle}/>
-      <text class="scale" y={angle - 5}>
-        if angle == 180 { "180° from the Sun" } else { "{angle}°" }
-      </text>
+    class.steering={selection.turn is not none}
+    on.pointerdown={press(event)}
+    on.pointermove={if @is_steering { steer(event) }}
+    on.pointerup={
+      @is_steering = false
+      planner.drop()
     }
-    <circle class="keep-out" r={planner.world.mission.keep_out}/>
-    <g class="sun" class.eclipsed={planner.world.is_in_shadow(playback.second)}>
-      <circle r="6"/>
-      <text y="20">"Sun"</text>
-    </g>
-    <g class="earth" class.eclipsed={planner.world.is_earth_hidden(playback.second)}>
-      <circle cx={@earth.x} cy={@earth.y} r="4.5"/>
-      <text x={@earth.x} y={@earth.y + 23.0}>"Earth"</text>
-    </g>
-    <path class="trail" class.turning={@step.activity is :turn(_)} d={@trail}/>
-    <circle class="antenna" cx={@antenna.x} cy={@antenna.y} r="9"/>
-    <circle class="camera" class.blinded={@is_blinded} cx={@camera.x} cy={@camera.y} r="7"/>
+    on.pointercancel={
+      @is_steering = false
+      planner.cancel_drag()
+    }
+  >
+    <Backdrop/>
+    <Pointing/>
   </svg>
+}
+
+fn steer(event: PointerEvent) {
+  grabbed = planner.grabbed else return
+  point = (Point { x: event.x / event.width, y: event.y / event.height } - 0.5) * map_width
+  planner.drag_to(Clip { ..grabbed, detour: sky.detour_at(point) })
+}
+
+view Backdrop() {
+  (world, second) = (planner.world, playback.second)
+  earth = sky.place(world.sun, world.earth.up)
+  nadir = sky.place(world.sun, -world.orbit.position(second))
+
+  <circle class="dome" r="180"/>
+  <path class="moon" d={sky.moon_outline(world, second)}/>
+  <text class="moon-name" x={nadir.x * 0.9} y={nadir.y * 0.9}>"Moon"</text>
+  for angle in [60, 120, 180] {
+    <circle class="ring" r={angle}/>
+    <text class="scale" y={angle - 8}>
+      if angle == 180 { "180° from the Sun" } else { "{angle}°" }
+    </text>
+  }
+  <circle class="keep-out" r={world.mission.keep_out}/>
+  <g class="sun" class.eclipsed={world.is_in_shadow(second)}>
+    <circle r="6"/>
+    <text y="20">"Sun"</text>
+  </g>
+  <g class="earth" class.eclipsed={world.is_earth_hidden(second)}>
+    <circle cx={earth.x} cy={earth.y} r="4.5"/>
+    <text x={earth.x} y={earth.y + 23.0}>"Earth"</text>
+  </g>
+}
+
+// The trail is the selected turn's, or else that of the step at the playhead.
+view Pointing() {
+  live camera = sky.place(planner.world.sun, @attitude.camera())
+  live antenna = sky.place(planner.world.sun, @attitude.antenna())
+  live span = selection.turn?.span() else @step.span
+  live trail = sky.camera_path(planner.flight, @span)
+
+  <path
+    class="trail"
+    class.turning={selection.turn is not none or @step.activity is :turn(_)}
+    d={@trail}
+  />
+  <circle class="antenna" cx={@antenna.x} cy={@antenna.y} r="9"/>
+  <text class="scale" x={@antenna.x * 0.95} y={@antenna.y - 14.0}>"Antenna"</text>
+  if selection.turn?.clip.detour is some(detour) {
+    place = sky.place_detour(detour)
+    <path class="waypoint" d="M {place.pair()} m 0 -11 l 11 11 -11 11 -11 -11 Z"/>
+  }
+  <circle class="camera" class.blinded={@is_blinded} cx={@camera.x} cy={@camera.y} r="7"/>
+  <text class="camera-name" x={@camera.x * 0.95} y={@camera.y - 14.0}>"Camera"</text>
 }
 
 view Readouts() {

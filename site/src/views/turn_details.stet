@@ -1,0 +1,58 @@
+import ../rules/clip { Clip, Detour }
+import ../rules/sunlight
+import ../rules/turn { Turn }
+import ../state/planner
+import ./checks { DetourButton, Findings }
+
+pub view TurnDetails(turn: Turn) {
+  findings = planner.review.findings_in(turn.span())
+
+  <h2>{turn.title()}</h2>
+  <Figures turn={turn}/>
+  <Findings findings={findings}/>
+  if turn.clip.detour is some(detour) {
+    <DetourFields detour={detour} on.reroute={planner.put(Clip { ..turn.clip, detour: value })}/>
+  } else if not findings.any(finding => finding.fault is :glare) {
+    <div><DetourButton turn={turn}/></div>
+  }
+  <p class="hint">"Press or drag on the sky map to send the camera through that point."</p>
+}
+
+view Figures(turn: Turn) {
+  closest = sunlight.closest_angle(planner.flight, turn.span())
+
+  <dl class="figures">
+    <div><dt>"Needs"</dt><dd>"{turn.needed()} s"</dd></div>
+    <div><dt>"Gap"</dt><dd>"{turn.gap()} s"</dd></div>
+    if turn.missing > 0 {
+      <div><dt>"Missing"</dt><dd class="bad">"{turn.missing} s"</dd></div>
+    } else {
+      <div><dt>"Spare"</dt><dd class="good">"{turn.gap() - turn.needed()} s"</dd></div>
+    }
+    <div><dt>"Rotation"</dt><dd>"{turn.route.degrees().to_fixed(1)}°"</dd></div>
+    <div><dt>"Rate"</dt><dd>"{planner.world.mission.turn_rate}°/s"</dd></div>
+    <div><dt>"Closest to Sun"</dt><dd>"{sunlight.show_angle(closest)}°"</dd></div>
+  </dl>
+}
+
+view DetourFields(detour: Detour, on.reroute: Detour?) {
+  <div class="fields">
+    <label>
+      "Detour from Sun (°)"
+      <input
+        type="number"
+        value={detour.sun_angle}
+        on.change={on.reroute(Detour { ..detour, sun_angle: value })}
+      />
+    </label>
+    <label>
+      "Around Sun (°)"
+      <input
+        type="number"
+        value={detour.bearing}
+        on.change={on.reroute(Detour { ..detour, bearing: value })}
+      />
+    </label>
+  </div>
+  <div><button class="small" on.click={on.reroute(none)}>"Remove the detour"</button></div>
+}

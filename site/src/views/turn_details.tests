@@ -1,0 +1,45 @@
+import test_tabs { css, open_tab }
+import ./page_helpers { block, enter, points, saved_plan }
+
+with test_tabs
+
+test "a turn's figures add up" {
+  tab = open_tab("/")
+  tab.click(block("Turn to Earth, 0:33:20"))
+  expect tab.texts(css(".figures div"))[..4]
+    == ["Needs 744 s", "Gap 500 s", "Missing 244 s", "Rotation 148.8°"]
+  tab.click(block("Turn to Clavius"))
+  expect tab.texts(css(".figures dd"))
+    == ["637 s", "4100 s", "3463 s", "127.3°", "0.20°/s", "16.1°"]
+}
+
+test "a detour that's dragged on the sky map bends the trail, and is one step to undo" {
+  tab = open_tab("/")
+  tab.click(block("Turn to Clavius"))
+  tab.point_at(css(".sky svg"), 20.0, 20.0)
+  tab.pointer_down()
+  tab.point_at(css(".sky svg"), 90.0, 0.0)
+  tab.pointer_up()
+  expect saved_plan(tab).schedule.get(6)?.detour == Detour { sun_angle: 90, bearing: -90 }
+  expect points(tab, ".trail").any(point => (point.x - 90.0).hypot(point.y) < 1.0)
+  tab.click("Undo")
+  expect tab.count(css(".waypoint")) == 0 and tab.is_disabled("Undo")
+}
+
+test "a detour that's moved into the Sun is caught, and can be removed" {
+  tab = open_tab("/")
+  tab.click(block("Turn to Tycho"))
+  tab.click("Add a detour")
+  expect tab.count(css(".findings li")) == 0
+  enter(tab, "Detour from Sun (°)", "0")
+  expect tab.has_text(css(".findings"), "Sun in the camera")
+    and tab.texts(css(".figures dd"))[5] == "0.0°"
+  tab.click("Remove the detour")
+  expect tab.texts(css(".totals dd"))[0] == "339 s"
+}
+
+test "the sky map changes nothing unless a turn is selected" {
+  tab = open_tab("/")
+  tab.click(css(".sky svg"))
+  expect tab.is_disabled("Undo")
+}

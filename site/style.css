@@ -64,8 +64,8 @@ dt { color: var(--faint); font-size: 11px; font-weight: 400; }
 .crater-menu small { margin-left: auto; }
 .crater-menu small:not(.good) { color: var(--faint); }
 
-.fields { display: grid; grid-template-columns: 1fr 1fr; gap: 8px 12px; }
+.fields { display: grid; grid-template-columns: 1fr 1fr; gap: 6px 12px; }
 .fields label { gap: 3px; color: var(--faint); font-size: 12px; font-weight: 400; }
-.fields :is(input, select) { min-width: 0; color: var(--ink); font-size: 14px; }
+.fields :is(input, select) { min-width: 0; min-height: 26px; padding-block: 2px; color: var(--ink); font-size: 14px; }
 .fields p { grid-column: 1 / -1; margin: 0; font-size: 12.5px; }
-.hint { margin: 0; color: var(--faint); font-size: 12.5px; }
+.hint { margin: 0; font-weight: 400; color: var(--faint); font-size: 12.5px; }

@@ -5,7 +5,7 @@ import ./spans { Span }
 
 // A day is longer than the most laps of the highest orbit.
 pub type Second = Int where 0 <= it <= 86_400
-pub type SunAngle = Int where 0 <= it <= 180, "Enter 0° to 180°."
+pub type SunAngle = Int where 0 <= it <= 180
 
 // A clip points the camera at a crater, or the antenna at Earth.
 pub type Target = crater(Crater) | earth

@@ -1,14 +1,14 @@
 import json { Json }
 import ./vector { Compass }
 
-pub type Altitude = Int where 50 <= it <= 1000, "Enter 50 to 1000 km."
-pub type Inclination = Int where 0 <= it <= 180, "Enter 0° to 180°."
-pub type Latitude = Int where -90 <= it <= 90, "Enter -90° to 90°."
-pub type Bearing = Int where -180 <= it <= 180, "Enter -180° to 180°."
-pub type OrbitCount = Int where 1 <= it <= 6, "Enter 1 to 6 orbits."
-pub type KeepOut = Int where 5 <= it <= 90, "Enter 5° to 90°."
+pub type Altitude = Int where 50 <= it <= 1000
+pub type Inclination = Int where 0 <= it <= 180
+pub type Latitude = Int where -90 <= it <= 90
+pub type Bearing = Int where -180 <= it <= 180
+pub type OrbitCount = Int where 1 <= it <= 6
+pub type KeepOut = Int where 5 <= it <= 90
 pub type Hundredths = Decimal(2)
-pub type TurnRate = Hundredths where 0.05 <= it <= 3, "Enter 0.05 to 3 degrees a second."
+pub type TurnRate = Hundredths where 0.05 <= it <= 3
 
 // The orbit, the craft's limits, and the places on the Moon that have the Sun and Earth overhead.
 pub data Mission is Json {

@@ -12,6 +12,7 @@ type Choice = nothing | clip(Int) | turn(Int)
 pub table Tab | label: Str {
   checks      | "Checks"
   details     | "Details"
+  mission     | "Mission"
 }
 
 var choice = Choice.nothing

@@ -3,6 +3,7 @@ import ../state/planner
 import ../state/selection { Tab }
 import ./checks { Checks }
 import ./clip_details { ClipDetails }
+import ./mission_form { MissionForm }
 import ./turn_details { TurnDetails }
 
 pub view SidePanel() {
@@ -25,6 +26,7 @@ pub view SidePanel() {
       match selection.tab {
         :checks => <Checks/>
         :details => <Details/>
+        :mission => <MissionForm/>
       }
     </tabs.Panel>
   </aside>

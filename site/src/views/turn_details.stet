@@ -3,6 +3,7 @@ import ../rules/sunlight
 import ../rules/turn { Turn }
 import ../state/planner
 import ./checks { DetourButton, Findings }
+import ./number_field { NumberField }
 
 pub view TurnDetails(turn: Turn) {
   findings = planner.review.findings_in(turn.span())
@@ -37,22 +38,20 @@ view Figures(turn: Turn) {
 
 view DetourFields(detour: Detour, on.reroute: Detour?) {
   <div class="fields">
-    <label>
-      "Detour from Sun (°)"
-      <input
-        type="number"
-        value={detour.sun_angle}
-        on.change={on.reroute(Detour { ..detour, sun_angle: value })}
-      />
-    </label>
-    <label>
-      "Around Sun (°)"
-      <input
-        type="number"
-        value={detour.bearing}
-        on.change={on.reroute(Detour { ..detour, bearing: value })}
-      />
-    </label>
+    <NumberField
+      label="Detour from Sun (°)"
+      number={detour.sun_angle}
+      low={0}
+      high={180}
+      on.set={on.reroute(Detour { ..detour, sun_angle: value })}
+    />
+    <NumberField
+      label="Around Sun (°)"
+      number={detour.bearing}
+      low={-180}
+      high={180}
+      on.set={on.reroute(Detour { ..detour, bearing: value })}
+    />
   </div>
   <div><button class="small" on.click={on.reroute(none)}>"Remove the detour"</button></div>
 }

@@ -69,3 +69,7 @@ dt { color: var(--faint); font-size: 11px; font-weight: 400; }
 .fields :is(input, select) { min-width: 0; min-height: 26px; padding-block: 2px; color: var(--ink); font-size: 14px; }
 .fields p { grid-column: 1 / -1; margin: 0; font-size: 12.5px; }
 .hint { margin: 0; font-weight: 400; color: var(--faint); font-size: 12.5px; }
+
+dialog { background: var(--raised); }
+dialog.wide-dialog { width: min(940px, 100vw - 24px); max-width: none; }
+dialog > * + *, dialog > .hint { margin-top: 12px; }

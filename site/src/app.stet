@@ -3,6 +3,7 @@ import widgets/toasts
 import widgets/tooltips
 import ./state/planner
 import ./views/commands
+import ./views/export { Export }
 import ./views/globe { Globe }
 import ./views/icon_button { IconButton }
 import ./views/side_panel { SidePanel }
@@ -28,6 +29,7 @@ view Page() {
           disabled={not planner.can_redo}
           on.click={planner.redo()}
         />
+        <Export/>
       </div>
     </header>
     <Globe/>

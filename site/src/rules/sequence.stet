@@ -1,0 +1,89 @@
+// The pointing sequence, as it's previewed and exported.
+import csv
+import fields
+import ./attitude { Attitude }
+import ./flight { Flight, Step }
+import ./review { Review }
+import ./spans { Span }
+import ./sunlight
+
+pub data Entry {
+  start: Size,
+  end: Size,
+  action: Text,
+  closest_to_sun: Text,
+  contact_seconds: Int,
+  findings: Text,
+}
+
+pub Entry is fields.Fields
+
+pub fn entries(flight: Flight, review: Review) -> List<Entry> {
+  flight.steps.flat_map(parts_of).map(((span, action)) => Entry {
+    start: span.start,
+    end: span.end,
+    action,
+    closest_to_sun: sunlight.show_angle(sunlight.closest_angle(flight, span)),
+    contact_seconds: spans.total(spans.within(review.contacts, span)),
+    findings: review.findings.filter(it => span.has(it.start)).map(it => it.summary()).join("; "),
+  })
+}
+
+// A detour is written as two entries, so that each turn in the file is about a single axis.
+fn parts_of(step: Step) -> List<(Span, Text)> {
+  first_leg = if step.activity is :turn(turn) { turn.route.first.seconds } else { 0 }
+  corner = min(step.span.start + first_leg, step.span.end)
+  parts = [
+    (Span { ..step.span, end: corner }, "Turn to detour"),
+    (Span { ..step.span, start: corner }, step.title()),
+  ]
+
+  parts.filter(((span, _)) => span.seconds() > 0)
+}
+
+pub fn steps_csv(flight: Flight, review: Review) -> Text {
+  var file = csv.Writer.for_programs(',')
+  file.write_row([
+    "start_s", "end_s", "action", "closest_to_sun_deg", "contact_s", "findings",
+    "start_qw", "start_qx", "start_qy", "start_qz", "end_qw", "end_qx", "end_qy", "end_qz",
+  ])
+  for entry in entries(flight, review) {
+    cells: List<Text> = [
+      "{entry.start}",
+      "{entry.end}",
+      entry.action,
+      entry.closest_to_sun,
+      "{entry.contact_seconds}",
+      entry.findings,
+    ]
+
+    file.write_row(
+      cells + quaternion(flight.attitude(entry.start)) + quaternion(flight.attitude(entry.end))
+    )
+  }
+
+  file.take_text()
+}
+
+pub fn attitudes_csv(flight: Flight, review: Review) -> Text {
+  var file = csv.Writer.for_programs(','), attitude = flight.attitude(0)
+  file.write_row(["time_s", "sun_angle_deg", "sun_in_camera", "contact", "qw", "qx", "qy", "qz"])
+  for second in 0..=flight.seconds() {
+    // The sign is kept steady, so that a tool that interpolates doesn't go the long way round.
+    attitude = flight.attitude(second).on_side_of(attitude)
+    cells: List<Text> = [
+      "{second}",
+      flight.world.sun_angle(attitude).to_fixed(3),
+      "{spans.covers(review.glare, second)}",
+      "{spans.covers(review.contacts, second)}",
+    ]
+
+    file.write_row(cells + quaternion(attitude))
+  }
+
+  file.take_text()
+}
+
+fn quaternion(attitude: Attitude) -> List<Text> {
+  [attitude.w, attitude.x, attitude.y, attitude.z].map(part => part.to_fixed(9))
+}

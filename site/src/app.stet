@@ -5,11 +5,23 @@ import ./state/planner
 import ./views/commands
 import ./views/export { Export }
 import ./views/globe { Globe }
+import ./views/help { Help }
 import ./views/icon_button { IconButton }
+import ./views/plan_menu { PlanMenu }
 import ./views/side_panel { SidePanel }
 import ./views/sky_map { SkyMap }
 import ./views/timeline { Timeline }
 import ./views/totals { Totals }
+
+task report_unreadable_plan {
+  run while planner.is_unreadable
+
+  toasts.show(
+    "The plan in this browser couldn't be read, so this is the sample.",
+    kind: :error,
+    duration: 0s,
+  )
+}
 
 view Page() {
   <main class="dark desk" on.keydown={commands.press(event)}>
@@ -29,6 +41,8 @@ view Page() {
           disabled={not planner.can_redo}
           on.click={planner.redo()}
         />
+        <Help/>
+        <PlanMenu/>
         <Export/>
       </div>
     </header>

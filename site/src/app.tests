@@ -7,3 +7,24 @@ test "the sample's totals" {
   // hidden.
   expect open_tab("/").texts(css(".totals dd")) == ["339 s", "244 s", "81 min 40 s", "36 min 13 s"]
 }
+
+test "a damaged saved plan is reported" {
+  tab = open_tab("/")
+  tab.store(:local, "plan", "[")
+  tab.reload()
+  expect tab.has_text(css(".toast"), "couldn't be read") and tab.count(css(".clip")) == 6
+}
+
+test "the keys do what Help says" {
+  tab = open_tab("/")
+  tab.click("Help")
+  expect tab.is_visible("Forward a minute")
+  tab.click("Close")
+  for key in ["l", "l", "j", ".", ".", ","] { tab.press(key) }
+  expect tab.value("Time") == "1061"
+  tab.click("Start 244 s later")
+  tab.press("ctrl+z")
+  expect tab.is_visible("244 s missing")
+  tab.press("k")
+  expect tab.is_visible("Pause")
+}

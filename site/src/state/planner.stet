@@ -30,6 +30,7 @@ pub live review = Review(@flight)
 
 // The timeline keeps its length during a drag, so that nothing slides under the pointer.
 pub live seconds = @settled.seconds()
+pub live is_unreadable = @saved.is_unreadable
 pub live can_undo = @history.can_undo()
 pub live can_redo = @history.can_redo()
 

@@ -1,5 +1,6 @@
 import icons { Icon }
 import json
+import uploads
 import widgets/dialog
 import widgets/menus
 import widgets/toasts
@@ -28,7 +29,7 @@ pub view PlanMenu() {
 }
 
 view OpenDialog(on.close) {
-  var failures = 0
+  var has_failed = false
 
   action open(file: File) {
     restart if running
@@ -38,22 +39,23 @@ view OpenDialog(on.close) {
       load(plan)
       await on.close()
     } else {
-      @failures += 1
+      @has_failed = true
     }
   }
 
   <dialog.Dialog aria-label="Open a plan" on.close={on.close()}>
     <h2>"Open a plan"</h2>
-
-    // A new key replaces the field, so that the same file can be chosen again.
-    <input
-      type="file"
-      aria-label="Plan file"
-      accept=".json"
-      key={@failures}
-      on.change={for file in event.files { open(file) }}
-    />
-    if @failures > 0 {
+    <uploads.DropZone class="empty" on.files={for file in value { open(file) }}>
+      <p>"Drop a saved plan here."</p>
+      <uploads.FileButton
+        accept=".json"
+        multiple={false}
+        on.files={for file in value { open(file) }}
+      >
+        "Choose a file"
+      </uploads.FileButton>
+    </uploads.DropZone>
+    if @has_failed {
       <p class="bad" role="alert">
         "That isn't a plan that this page saved, so nothing was changed."
       </p>

@@ -11,7 +11,7 @@ fn choose(tab: BrowserTab, item: Str) {
 fn open_file(tab: BrowserTab, text: Str) {
   tab.add_file("plan.json", "application/json", text.bytes)
   choose(tab, "Open a file…")
-  tab.type("Plan file", "plan.json")
+  tab.drop_files(css(".drop-zone"), ["plan.json"])
 }
 
 test "a plan that's saved and cleared comes back from its file" {

@@ -73,3 +73,21 @@ dt { color: var(--faint); font-size: 11px; font-weight: 400; }
 dialog { background: var(--raised); }
 dialog.wide-dialog { width: min(940px, 100vw - 24px); max-width: none; }
 dialog > * + *, dialog > .hint { margin-top: 12px; }
+
+@media (width < 1020px) {
+  .desk {
+    grid-template:
+      "header header" auto
+      "globe sky" 400px
+      "timeline timeline" auto
+      "side side" minmax(360px, auto)
+      / minmax(0, 3fr) minmax(0, 2fr);
+    height: auto;
+  }
+}
+
+@media (width < 640px) {
+  .desk { grid-template: "header" auto "globe" 330px "timeline" auto "side" auto "sky" 440px / minmax(0, 1fr); }
+  .totals { justify-content: space-between; gap: 10px; width: 100%; }
+  .totals dd { font-size: 14px; }
+}

@@ -28,3 +28,11 @@ test "the keys do what Help says" {
   tab.press("k")
   expect tab.is_visible("Pause")
 }
+
+test "the page fits a phone and a tablet" {
+  tab = open_tab("/")
+  for width in [360, 768, 1024] {
+    tab.resize(width, 800)
+    expect not tab.overflows_horizontally(css("html"))
+  }
+}

@@ -2,7 +2,7 @@
 .findings:empty { display: none; }
 
 li { display: grid; justify-items: start; gap: 7px; margin: 0; padding: 10px 12px; border-radius: var(--radius); background: var(--raised); }
-li .plain { display: grid; gap: 0; width: 100%; text-align: start; cursor: pointer; }
+li .plain { display: grid; justify-content: start; gap: 0; width: 100%; text-align: start; cursor: pointer; }
 li .plain:hover strong { text-decoration: underline; }
 li strong { color: var(--sun); }
 li.serious strong { color: var(--fault); }

@@ -17,7 +17,7 @@ live attitude = planner.flight.attitude(playback.second)
 // `size` is half the width of the craft's body, in picture units.
 pub view CraftPicture(lens: Lens, size: F64) {
   reach = size * 9.0 / lens.scale
-  to_horizon = (planner.world.orbit.radius.powi(2) - moon.radius.powi(2)).sqrt()
+  to_ground = moon.distance_to_ground(@position, @attitude.camera()) else reach
 
   <g class="craft" class.blinded={sunlight.is_blinded(planner.flight, playback.second)}>
     <Cone
@@ -32,7 +32,7 @@ pub view CraftPicture(lens: Lens, size: F64) {
       kind="camera"
       axis={@attitude.camera()}
       angle={camera_cone}
-      reach={to_horizon}
+      reach={to_ground * 1.5}
     />
     <Cone
       lens={lens}

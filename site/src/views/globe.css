@@ -4,10 +4,10 @@ svg { position: absolute; width: 100%; height: 100%; cursor: grab; touch-action:
 .stars { fill: #c9d6f0; opacity: 0.8; }
 .orbit { fill: none; stroke: #7f93b8; stroke-width: 1; }
 
-.beacon { font-size: 12px; text-anchor: middle; }
+.beacon { font-size: 11px; text-anchor: middle; }
 .beacon.sun { fill: var(--sun); }
 .beacon.earth { fill: var(--antenna); }
-.beacon .depth { fill: var(--faint); font-size: 10px; }
+.beacon text { stroke: #05070dc0; stroke-width: 3; stroke-linejoin: round; paint-order: stroke; }
 
 .ghostly { opacity: 0.35; }
 .segmented { position: absolute; top: 10px; left: 16px; }

@@ -102,14 +102,12 @@ view Beacon(lens: Lens, direction: Vector, name: Str, kind: Literal) {
   toward = if flat.length() > 1e-6 { flat / flat.length() } else { Point { x: 1.0 } }
   depth = direction.dot(lens.eye.up)
 
-  <g class="beacon {kind}" transform="translate({toward.x * 205.0} {toward.y * 178.0})">
+  <g class="beacon {kind}" transform="translate({toward.x * 198.0} {toward.y * 185.0})">
     <circle r="14" opacity="0.18"/>
     <circle r="7"/>
-    <text y="27">{name}</text>
-    if depth.abs() > 0.5 {
-      <text y="39" class="depth">
-        if depth > 0.0 { "toward you" } else { "far behind" }
-      </text>
-    }
+    <text y={if kind == "sun" { -15 } else { 24 }}>
+      {name}
+      if depth > 0.5 { ", toward you" } else if depth < -0.5 { ", far behind" }
+    </text>
   </g>
 }

@@ -20,4 +20,4 @@ polyline, line { fill: none; stroke-width: 1.5; stroke-linejoin: round; vector-e
 .blackout { background: repeating-linear-gradient(135deg, #1e2636 0 4px, #121823 4px 8px); }
 .contact { border-radius: 3px; background: var(--antenna); color: #04210f; font-weight: 600; }
 
-.in-view { background: #ffffff12; }
+.in-view { background: #7fa8ff1f; }

@@ -8,9 +8,10 @@ svg { width: 100cqmin; overflow: visible; font-size: 13px; text-anchor: middle; 
 .dome { fill: var(--space); }
 .moon { fill: #2a303e; fill-rule: evenodd; stroke: #59637a; }
 .ring { fill: none; stroke: #ffffff20; }
-.scale { fill: var(--faint); font-size: 11px; }
+.scale { fill: var(--faint); font-size: 12px; }
 .moon-name { fill: var(--faint); }
-.camera-name { fill: white; font-size: 12px; }
+.key { font-size: 14px; text-anchor: start; }
+.camera-key { fill: var(--camera); }
 .keep-out { fill: #ff6b7228; stroke: var(--fault); stroke-dasharray: 3 3; }
 .sun { fill: var(--sun); }
 .earth { fill: var(--antenna); }

@@ -51,6 +51,8 @@ view Chart() {
   >
     <Backdrop/>
     <Pointing/>
+    <text class="key camera-key" x="-190" y="-176">"● Camera"</text>
+    <text class="key earth" x="-190" y="-158">"○ Antenna"</text>
   </svg>
 }
 
@@ -98,13 +100,11 @@ view Pointing() {
     d={@trail}
   />
   <circle class="antenna" cx={@antenna.x} cy={@antenna.y} r="9"/>
-  <text class="scale" x={@antenna.x * 0.95} y={@antenna.y - 14.0}>"Antenna"</text>
   if selection.turn?.clip.detour is some(detour) {
     place = sky.place_detour(detour)
     <path class="waypoint" d="M {place.pair()} m 0 -11 l 11 11 -11 11 -11 -11 Z"/>
   }
   <circle class="camera" class.blinded={@is_blinded} cx={@camera.x} cy={@camera.y} r="7"/>
-  <text class="camera-name" x={@camera.x * 0.95} y={@camera.y - 14.0}>"Camera"</text>
 }
 
 view Readouts() {

@@ -28,3 +28,9 @@ test "the Moon's shadow shields the camera only if the mission trusts it" {
   expect glare(Flight(plan_of(clips, Mission { ..mission, trusts_shadow: true })))
     == [Span { start: 0, end: 3907 }, Span { start: 6694, end: 7067 }]
 }
+
+test "a camera that's exactly on the edge of the keep-out is safe, however its angle rounds" {
+  keep_out = each(5..=90)
+  mission = Mission { ..plain, keep_out }
+  expect glare(Flight(plan_of([rolled(1, 0, 9, 90 - keep_out)], mission))).is_empty()
+}

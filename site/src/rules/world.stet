@@ -38,7 +38,11 @@ fn World.sight_of(self, crater: Crater, second: Int) -> Compass {
   Compass { up, north, east: north.cross(up) }
 }
 
-pub fn World.sun_angle(self, attitude: Attitude) -> F64 { attitude.camera().degrees_to(@sun.up) }
+// Settings in whole degrees often put the camera exactly on the keep-out's edge. This is rounded to
+// a billionth of a degree, so that noise in the last digit doesn't decide such a tie.
+pub fn World.sun_angle(self, attitude: Attitude) -> F64 {
+  (attitude.camera().degrees_to(@sun.up) * 1e9).round() / 1e9
+}
 
 pub fn World.is_earth_hidden(self, second: Int) -> Bool {
   moon.hides(@orbit.position(second), @earth.up)

@@ -30,6 +30,16 @@ pub data Review {
 }
 
 pub fn Review.new(flight: Flight) -> Review {
+  // The rules are stated again here, since these spans are what the page shows and exports.
+  claim every second in 0..flight.seconds() {
+    spans.covers(result.glare, second)
+      == (sunlight.is_blinded(flight, second) or sunlight.is_blinded(flight, second + 1))
+  }
+
+  claim every span in result.contacts {
+    every second in span.start..=span.end { not flight.world.is_earth_hidden(second) }
+  }
+
   var review = Review {
     glare: sunlight.glare(flight),
     shadows: sunlight.shadows(flight),

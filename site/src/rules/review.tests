@@ -1,4 +1,4 @@
-import ./helpers { downlink, imaging, plain, plan_of, rolled }
+import ./helpers { Sketch, downlink, imaging, plain, plan_of, rolled, sketched }
 import ./mission { Mission }
 
 fn review_of(clips: [Clip], mission: Mission = plain) -> Review {
@@ -42,4 +42,31 @@ test "a low pass outruns a slow craft" {
   slow = review_of(pass, Mission { ..plain, turn_rate: 0.5 })
   expect slow.seconds_of(:lagging) > 100
   expect slow.imaging_seconds == 500 - slow.seconds_of(:lagging)
+}
+
+test "the findings leave out no sunlit or missing second" (
+  mission: Mission,
+  sketches: List<Sketch>,
+) {
+  set_time_limit(120s)
+  flight = Flight(sketched(mission, sketches))
+  review = Review(flight)
+  expect review.seconds_of(:glare) == spans.total(review.glare)
+  expect review.seconds_of(:short_gap) == flight.turns.sum(turn => turn.missing)
+}
+
+test "in contact, the antenna is on Earth and clear of the Moon's limb" (
+  mission: Mission,
+  sketches: List<Sketch>,
+) {
+  set_time_limit(120s)
+  flight = Flight(sketched(mission, sketches))
+  limb = (1737.4 / (1737.4 + F64(mission.altitude))).asin().to_degrees()
+  for span in Review(flight).contacts {
+    for second in span.start..=span.end {
+      antenna = flight.attitude(second).antenna()
+      expect antenna.degrees_to(mission.earth().up) < 1e-9
+      expect antenna.degrees_to(-flight.world.orbit.position(second)) > limb
+    }
+  }
 }

@@ -27,6 +27,10 @@ pub fn flagged(flags: [Bool]) -> List<Span> {
 
 // The parts of `spans` that fall inside `window`.
 pub fn within(spans: [Span], window: Span) -> List<Span> {
+  claim every second: Int {
+    covers(result, second) == (covers(spans, second) and window.has(second))
+  }
+
   spans
     .map(span => Span { start: max(span.start, window.start), end: min(span.end, window.end) })
     .filter(span => span.start < span.end)

@@ -53,7 +53,7 @@ h1 svg { color: var(--camera); }
 h1 span { color: var(--faint); font-weight: 400; }
 
 dl, dd { margin: 0; }
-dt { color: var(--faint); font-size: 11px; font-weight: 400; }
+dl:not(.shortcuts) dt { color: var(--faint); font-size: 11px; font-weight: 400; }
 .good { color: var(--antenna); }
 .bad { color: var(--fault); }
 

@@ -1,4 +1,7 @@
 import test_tabs { css, open_tab }
+import ./rules/helpers { plain, plan_of, rolled }
+import ./rules/mission { Mission }
+import ./views/page_helpers { open_plan }
 
 with test_tabs
 
@@ -25,7 +28,8 @@ test "the keys do what Help says" {
   tab.click("Start 244 s later")
   tab.press("ctrl+z")
   expect tab.is_visible("244 s missing")
-  tab.press("k")
+  tab.click(css(".ruler"))
+  tab.press("space")
   expect tab.is_visible("Pause")
 }
 
@@ -35,4 +39,27 @@ test "the page fits a phone and a tablet" {
     tab.resize(width, 800)
     expect not tab.overflows_horizontally(css("html"))
   }
+}
+
+test "Space presses a button that has the focus, and doesn't play" {
+  tab = open_tab("/")
+  tab.press_in("Add downlink", "space")
+  expect tab.count(css(".clip")) == 7 and tab.is_visible("Play")
+}
+
+test "the longest mission, full of slow turns, is checked and exported to its last second" {
+  set_time_limit(120s)
+
+  // Each quarter turn takes 1800 s, and has a gap of 1700 s.
+  clips = List.filled_by(38, i => rolled(i, i * 2000, i * 2000 + 300, i % 2 * -90))
+  tab = open_plan(plan_of(clips, Mission { ..plain, altitude: 1000, orbits: 6, turn_rate: 0.05 }))
+  expect tab.texts(css(".totals dd"))[..2] == ["0 s", "3700 s"]
+  tab.click("Export")
+  tab.click("Download every second (CSV)")
+  expect tab.downloads()[0].text().lines().size == 1 + 77_112
+}
+
+test "random use never breaks the page" {
+  set_time_limit(120s)
+  open_tab("/").run_random_steps(80)
 }

@@ -1,3 +1,4 @@
+import page
 import widgets/shortcuts { Command }
 import ../state/planner
 import ../state/playback
@@ -7,7 +8,7 @@ import ./timeline
 pub type Action = play | step(Int) | zoom_in | zoom_out | delete | cancel | undo | redo
 
 pub const all: List<Command<Action>> = [
-  Command { id: :play, label: "Play or pause", keys: "k" },
+  Command { id: :play, label: "Play or pause", keys: "space" },
   Command { id: :step(-1), label: "Back a second", keys: "," },
   Command { id: :step(1), label: "Forward a second", keys: "." },
   Command { id: :step(-60), label: "Back a minute", keys: "j" },
@@ -15,6 +16,7 @@ pub const all: List<Command<Action>> = [
   Command { id: :zoom_in, label: "Zoom in", keys: "plus" },
   Command { id: :zoom_out, label: "Zoom out", keys: "-" },
   Command { id: :delete, label: "Delete the clip", keys: "delete" },
+  Command { id: :delete, label: "Delete the clip, on a Mac", keys: "backspace" },
   Command { id: :cancel, label: "Cancel a drag, or deselect", keys: "escape" },
   Command { id: :undo, label: "Undo", keys: "mod+z" },
   Command { id: :redo, label: "Redo", keys: "mod+shift+z" },
@@ -23,6 +25,9 @@ pub const all: List<Command<Action>> = [
 var listener = shortcuts.Listener()
 
 pub fn press(event: KeyEvent) {
+  // Space belongs to a control that has the focus, unless that's a block that's already selected.
+  control = page.rect(":is(button, [type=checkbox]):focus:not(.lane [aria-pressed=true])")
+  if event.key == " " and control is not none { return }
   match @listener.press(event, all) else return {
     :play => playback.toggle()
     :step(seconds) => playback.seek(playback.second + seconds)

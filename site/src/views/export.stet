@@ -55,12 +55,12 @@ pub fn download(name: Str, text: Str) { Files.download(File([text], name)) }
 view Entries() {
   live entries = sequence.entries(planner.flight, planner.review)
   live columns = [
-    column("action", "Step"),
-    column("start", "Start"),
-    column("end", "End"),
-    column("closest_to_sun", "Closest to Sun (°)", sortable: false, numeric: true),
-    column("contact_seconds", "Contact (s)"),
-    column("findings", "Findings", cell_class: "wrap"),
+    column("action", "Step", width: 170),
+    column("start", "Start", width: 90),
+    column("end", "End", width: 90),
+    column("closest_to_sun", "Closest to Sun (°)", sortable: false, width: 140, numeric: true),
+    column("contact_seconds", "Contact (s)", width: 110),
+    column("findings", "Findings", width: 290, cell_class: "wrap"),
   ]
   live table = data_table.table(@entries, entry => "{entry.start}", @columns, is_paged: false)
 

@@ -13,6 +13,8 @@
 .lane-names div { display: grid; align-content: center; font-size: 12.5px; line-height: 1.25; }
 .lane-names small { color: var(--faint); font-size: 11px; }
 
+@media (width < 1020px) { .hint { display: none; } }
+
 @media (width < 640px) {
   .timeline { padding-inline: 10px; }
   .toolbar { column-gap: 8px; }

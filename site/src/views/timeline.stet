@@ -19,6 +19,7 @@ pub view Timeline() {
       <Transport/>
       <AddClip/>
       <div class="row end">
+        <span class="hint">"Drag a clip to move it, or the ruler to scrub."</span>
         <IconButton
           icon={icons.zoom_out}
           label="Zoom out"

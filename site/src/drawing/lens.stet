@@ -24,7 +24,10 @@ pub fn Lens.on_craft(orbit: Orbit, second: Int, viewpoint: Viewpoint) -> Lens {
   up = overhead.direction(90.0 - viewpoint.tilt, -viewpoint.spin)
   north = overhead.direction(-viewpoint.tilt, -viewpoint.spin)
   eye = Compass { up, north, east: north.cross(up) }
-  Lens { eye, focus: position, scale: 0.17 * viewpoint.zoom }
+
+  // A low orbit is seen from closer, so that there's room between the craft and the ground.
+  scale = (85.0 / (orbit.radius - moon.radius)).clamp(0.12, 0.6)
+  Lens { eye, focus: position, scale: scale * viewpoint.zoom }
 }
 
 pub fn Lens.project(self, position: Vector) -> Point { @flatten(position - @focus) * @scale }

@@ -55,10 +55,13 @@ fn curve(sun: Compass, directions: [Vector]) -> List<Point> {
   var points = List<Point>()
   for i, direction in directions {
     (angle, bearing) = (direction.degrees_to(sun.up), sun.bearing_of(direction))
-    swing = (sun.bearing_of(directions[max(i - 1, 0)]) - bearing + 180.0).floor_mod(360.0) - 180.0
+    previous = directions[max(i - 1, 0)]
+    swing = (sun.bearing_of(previous) - bearing + 180.0).floor_mod(360.0) - 180.0
+    climb = previous.degrees_to(sun.up) - angle
     pieces = if angle > 90.0 { (swing.abs() / 3.0).ceil().to_int_clamped(1, 60) } else { 1 }
-    for back in reverse 0..pieces {
-      points.push(polar(angle, bearing + swing * F64(back) / F64(pieces)))
+    for piece in reverse 0..pieces {
+      back = F64(piece) / F64(pieces)
+      points.push(polar(angle + climb * back, bearing + swing * back))
     }
   }
 

@@ -12,8 +12,8 @@ polyline, line { fill: none; stroke-width: 1.5; stroke-linejoin: round; vector-e
 .band span { display: block; padding: 1px 6px; overflow: hidden; text-overflow: ellipsis; white-space: nowrap; }
 @container (width < 52px) { .band span { display: none; } }
 
-.shadow { display: grid; align-content: end; background: #131a2c; }
-.glare { min-width: 2px; background: color-mix(in srgb, var(--fault) 45%, transparent); }
+.shadow { background: #131a2c; }
+.glare { min-width: 2px; background: color-mix(in srgb, var(--fault) 36%, transparent); }
 .band.glare span { display: none; }
 
 .blackout, .contact { inset-block: 6px; }

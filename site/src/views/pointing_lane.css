@@ -71,6 +71,4 @@
 
 .missing .leftward { right: 100%; }
 
-.pointing-lane :global(.glare) { pointer-events: none; }
-
 p { position: sticky; left: 0; width: fit-content; margin: 0; padding: 30px 16px 0; color: var(--faint); }

@@ -22,13 +22,13 @@ pub view PointingLane() {
   <div class="lane pointing-lane">
     if planner.plan.schedule.clips.is_empty() { <p>"Add a crater or a downlink to begin."</p> }
     <Bands spans={@passes} kind="in-view" label="{@target?.label() else ""} in view"/>
+    <Bands spans={planner.review.glare} kind="glare" label="Sun in the camera"/>
 
     // The blocks keep their settled order, since one that moved in the page would lose the pointer.
     for settled in planner.settled.schedule.clips {
       <ClipBlock clip={planner.plan.schedule.get(settled.id) else settled}/>
     }
     for turn in planner.flight.turns key turn.clip.id { <TurnBlock turn={turn}/> }
-    <Bands spans={planner.review.glare} kind="glare" label="Sun in the camera"/>
   </div>
 }
 

@@ -79,7 +79,7 @@ view Backdrop() {
   <circle class="keep-out" r={world.mission.keep_out}/>
   <g class="sun" class.eclipsed={world.is_in_shadow(second)}>
     <circle r="6"/>
-    <text y="20">"Sun"</text>
+    <text y="-12">"Sun"</text>
   </g>
   <g class="earth" class.eclipsed={world.is_earth_hidden(second)}>
     <circle cx={earth.x} cy={earth.y} r="4.5"/>

@@ -4,6 +4,11 @@ import ./spans { Span }
 // Whether the Sun is inside the camera's keep-out cone at an instant. Unless the mission trusts the
 // Moon's shadow, that counts even when the Moon is in the way.
 pub fn is_blinded(flight: Flight, second: Int) -> Bool {
+  spec is_outside =
+    flight.world.sun_angle(flight.attitude(second)) >= F64(flight.world.mission.keep_out)
+  spec is_shielded = flight.world.mission.trusts_shadow and flight.world.is_in_shadow(second)
+  claim result == not (is_outside or is_shielded)
+
   world = flight.world
   if world.sun_angle(flight.attitude(second)) >= F64(world.mission.keep_out) { return false }
   not (world.mission.trusts_shadow and world.is_in_shadow(second))

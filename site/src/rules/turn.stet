@@ -18,9 +18,9 @@ pub data Turn { from: Attitude, start: Size, clip: Clip, route: Route, missing: 
 // A crater slides by while the craft is late, so each later arrival has a route of its own.
 pub fn Turn.new(world: World, from: Attitude, start: Size, clip: Clip) -> Turn {
   // The gap would be long enough with the missing seconds added, and not with any fewer.
-  claim can_arrive(world, from, start, clip, clip.start + result.missing)
+  claim result.route.seconds() <= clip.start - start + result.missing
   claim every arrival in clip.start..clip.start + result.missing {
-    not can_arrive(world, from, start, clip, arrival)
+    Route(world, from, clip, arrival).seconds() > arrival - start
   }
 
   // This ends, since no route is longer than two half turns.

@@ -44,3 +44,19 @@ test "dragging swings the view, and its button puts it back" {
   tab.click("Whole orbit")
   expect footprint(tab) == before
 }
+
+test "the keep-out cone is drawn at its real angle" {
+  tab = open_tab("/")
+  tab.type("Time", "13250")
+  mouth = points(tab, ".ghostly .keep-out .mouth")
+  widest = mouth.map(point => (point - middle(mouth)).length()).sorted()[mouth.size - 1]
+
+  // Its sides are 58.5 long, and sin 35° is 0.5736.
+  expect (widest - 58.5 * 0.5736).abs() < 0.2
+}
+
+test "night falls on the side away from the Sun, which is to the right" {
+  // An arc's radii are written as a pair too, which would be a point off the disc.
+  night = points(open_tab("/"), ".night").filter(point => point.length() < 150.0)
+  expect middle(night).x < 0.0
+}

@@ -1,5 +1,7 @@
 // The sample's times here were worked out separately, with rotation matrices.
 import test_tabs { BrowserTab, css, open_tab }
+import ../rules/helpers { plain, plan_of }
+import ../rules/mission { Mission }
 import ./page_helpers
 
 with test_tabs
@@ -49,4 +51,10 @@ test "the rate graph is at the limit in a turn, at rest in a hold, and never ove
     if 2000.0 < x < 2740.0 { expect y == 0.0 }
     if 4500.0 < x < 7500.0 { expect y == 100.0 }
   }
+}
+
+test "the Moon's shadow is marked opposite the Sun" {
+  // The shadow lasts from 3906.5 s to 6694.7 s, and a second that starts in it is marked.
+  tab = page_helpers.open_plan(plan_of([], Mission { ..plain, inclination: 0 }))
+  expect tab.attribute(css(".shadow"), "data-tip") == "Moon's shadow, 1:05:07 – 1:51:35"
 }

@@ -31,3 +31,14 @@ test "the map draws the camera and its trail at their angles from the Sun" {
   angles = points(tab, ".trail").map(point => point.length())
   expect (angles[0] - 66.77).abs() < 0.1 and (angles.sorted()[0] - 16.19).abs() < 0.1
 }
+
+test "as contact is lost, the antenna is on Earth and Earth is on the Moon's edge" {
+  tab = open_tab("/")
+  tab.type("Time", "3517")
+  for marker in [".sky .antenna", ".sky .earth circle"] {
+    // Earth is 55° west of the Sun, which is to the right.
+    expect (number(tab, marker, "cx") - 55.0).hypot(number(tab, marker, "cy")) < 1.0
+  }
+
+  expect points(tab, ".sky .moon").any(point => (point.x - 55.0).hypot(point.y) < 2.0)
+}

@@ -40,8 +40,26 @@ pub fn Attitude.rotate(self, vector: Vector) -> Vector {
 pub fn Attitude.camera(self) -> Vector { @rotate(camera_axis) }
 pub fn Attitude.antenna(self) -> Vector { @rotate(antenna_axis) }
 
-// The size of the smallest rotation between two attitudes, with any roll included.
+// The size of the smallest rotation between two attitudes, with any roll included. Claims measure
+// with this, so it calls none of the code that they judge.
+pub spec fn degrees_between(a: Attitude, b: Attitude) -> F64 {
+  is_far_side = a.w * b.w + a.x * b.x + a.y * b.y + a.z * b.z < 0.0
+  (w, x, y, z) = if is_far_side {
+    (b.w * -1.0, b.x * -1.0, b.y * -1.0, b.z * -1.0)
+  } else {
+    (b.w, b.x, b.y, b.z)
+  }
+
+  chord = norm(a.w - w, a.x - x, a.y - y, a.z - z)
+  diagonal = norm(a.w + w, a.x + x, a.y + y, a.z + z)
+  4.0 * chord.atan2(diagonal).to_degrees()
+}
+
+spec fn norm(w: F64, x: F64, y: F64, z: F64) -> F64 { (w * w + x * x + y * y + z * z).sqrt() }
+
 pub fn Attitude.degrees_to(self, other: Attitude) -> F64 {
+  claim identical(result, degrees_between(self, other))
+
   near = other.on_side_of(self)
   4.0 * (self - near).length().atan2((self + near).length()).to_degrees()
 }

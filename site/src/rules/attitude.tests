@@ -1,3 +1,4 @@
+import ./reference { Axes }
 import ./vector { Compass }
 
 // Steps of 15° often give attitudes that are equal, opposite or at right angles.
@@ -16,6 +17,14 @@ test "a roll counts as turning, though the camera stays put" {
   rolled = Attitude.facing(Vector { y: 1.0 }, camera_axis)
   expect Attitude {}.degrees_to(rolled).is_near(90.0, 1e-9)
   expect rolled.w.is_near(0.5.sqrt(), 1e-12) and rolled.z.is_near(0.5.sqrt(), 1e-12)
+}
+
+test "a rotation measures the same as it does by matrices" (a: Angles, b: Angles) {
+  by_matrices = Axes(a.attitude()).degrees_to(Axes(b.attitude()))
+
+  // The matrices' arc sine loses half its digits at a half turn.
+  tolerance = if by_matrices < 179.0 { 1e-9 } else { 1e-5 }
+  expect (a.attitude().degrees_to(b.attitude()) - by_matrices).abs() < tolerance
 }
 
 test "a step goes straight for its goal, and no farther than it may" (

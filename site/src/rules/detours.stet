@@ -1,7 +1,6 @@
 import ./attitude { Attitude }
 import ./clip { Clip, Detour }
 import ./flight { fly_turn }
-import ./pace
 import ./track { Track }
 import ./turn { Route, Turn }
 import ./world { World }
@@ -52,7 +51,7 @@ fn looks_clear(world: World, from: Attitude, route: Route, least_angle: F64) -> 
 
 // An option is flown just as the real turn would be, so that the flight's own check agrees.
 fn stays_clear(world: World, turn: Turn, least_angle: F64) -> Bool {
-  var track = Track(turn.from, pace.to_degrees(world.rate))
+  var track = Track(turn.from, world.limit())
   fly_turn(edit track, turn, turn.needed())
   track.attitudes.all(attitude => world.sun_angle(attitude) >= least_angle)
 }

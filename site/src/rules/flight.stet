@@ -1,6 +1,5 @@
 import ./attitude { Attitude }
 import ./clip { Clip }
-import ./pace
 import ./plan { Plan }
 import ./spans { Span }
 import ./track { Track }
@@ -28,10 +27,10 @@ pub fn Flight.new(plan: Plan) -> Flight {
   claim result.turns.size == max(plan.schedule.clips.size - 1, 0)
 
   // The track's limit is the mission's, which is given in hundredths of a degree.
-  claim result.track.limit == pace.to_degrees(plan.mission.turn_rate.units * 10_000)
+  claim (result.track.limit - F64(plan.mission.turn_rate.units) / 100.0).abs() <= 1e-12
 
   world = World(plan.mission)
-  track = Track(first_attitude(world, plan), pace.to_degrees(world.rate))
+  track = Track(first_attitude(world, plan), world.limit())
   var flight = Flight { world, track }
   for place, clip in plan.schedule.clips {
     invariant flight.turns.size == max(place - 1, 0) and flight.seconds() <= plan.seconds()

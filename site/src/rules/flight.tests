@@ -1,5 +1,6 @@
-import ./helpers { Sketch, plan_of, rolled, sketched }
+import ./helpers { Sketch, imaging, plan_of, rolled, sketched }
 import ./mission { Mission }
+import ./reference { Axes }
 
 fn outline(flight: Flight) -> List<Text> {
   flight.steps.map(step => match step.activity {
@@ -34,7 +35,7 @@ test "with no clips, the camera faces away from the Sun" {
   expect flight.world.sun_angle(flight.attitude(7067)).is_near(180.0, 1e-9)
 }
 
-test "neither instrument ever swings faster than the limit" (
+test "neither an instrument nor the whole craft ever turns faster than the limit" (
   mission: Mission,
   sketches: List<Sketch>,
 ) {
@@ -45,6 +46,23 @@ test "neither instrument ever swings faster than the limit" (
     (now, next) = (flight.attitude(second), flight.attitude(second + 1))
     expect now.camera().degrees_to(next.camera()) <= limit
     expect now.antenna().degrees_to(next.antenna()) <= limit
+    expect Axes(now).degrees_to(Axes(next)) <= limit
+  }
+}
+
+test "a turn about no axis of the craft's takes the time of its whole rotation" {
+  // The camera swings from the north down to the crater, and the craft has to roll as it goes.
+  crater = Clip { ..imaging(2, :langrenus, 900, 1000), roll: 90 }
+  flight = Flight(plan_of([rolled(1, 0, 100, 0), crater]))
+  turn = flight.turns[0]
+  (from, to) = (flight.attitude(100), flight.attitude(900))
+  whole = Axes(from).degrees_to(Axes(to))
+  expect whole > from.camera().degrees_to(to.camera()) + 5.0
+  expect whole > from.antenna().degrees_to(to.antenna()) + 5.0
+  expect F64(turn.needed()) == whole.ceil()
+  for second in 100..99 + turn.needed() {
+    step = Axes(flight.attitude(second)).degrees_to(Axes(flight.attitude(second + 1)))
+    expect step.is_near(1.0, 1e-9)
   }
 }
 

@@ -1,12 +1,13 @@
-import ./attitude { Attitude, rounding }
+import ./attitude { Attitude, degrees_between, rounding }
 
 // The craft's attitude at each whole second from 0. All that's drawn, checked or exported is read
 // from here, and only `steer` adds to it.
 pub type Track { pub readonly limit: F64, pub readonly attitudes: List<Attitude> }
   claim @attitudes.size >= 1
-  // From one second to the next, the craft never turns by more than `limit` degrees.
+  // From one second to the next, the craft never turns by more than a millionth of a degree over
+  // `limit`.
   claim every second in 1..@attitudes.size {
-    is_within_limit(@attitudes[second - 1], @attitudes[second], @limit)
+    degrees_between(@attitudes[second - 1], @attitudes[second]) - @limit <= 1e-6
   }
 
 fn is_within_limit(from: Attitude, to: Attitude, limit: F64) -> Bool {

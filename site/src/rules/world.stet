@@ -19,6 +19,15 @@ pub fn World.new(mission: Mission) -> World {
   }
 }
 
+// The craft's limit, in degrees a second.
+pub fn World.limit(self) -> F64 {
+  claim if @rate == @mission.turn_rate.units * 10_000 {
+    (result - F64(@mission.turn_rate.units) / 100.0).abs() <= 1e-12
+  }
+
+  pace.to_degrees(@rate)
+}
+
 // The attitude that a clip asks for at some second.
 pub fn World.aim(self, clip: Clip, second: Int) -> Attitude {
   match clip.target {

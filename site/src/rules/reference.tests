@@ -1,6 +1,8 @@
 // A second opinion on the geometry. It's worked out by other formulas, such as rotation matrices,
 // and calls none of the page's code, so that one slip can't change both.
+import math { tau }
 import ./attitude { Attitude }
+import ./mission { Mission }
 
 type Triple = (F64, F64, F64)
 
@@ -23,6 +25,48 @@ pub fn Axes.degrees_to(self, other: Axes) -> F64 {
     + squared_distance(@side, other.side)
     + squared_distance(@camera, other.camera)
   2.0 * min(moved / 8.0, 1.0).sqrt().asin().to_degrees()
+}
+
+pub fn Axes.degrees_from_sun(self, mission: Mission) -> F64 {
+  degrees_apart(@camera, overhead(mission.sun_latitude, mission.sun_longitude))
+}
+
+pub fn Axes.degrees_from_earth(self, mission: Mission) -> F64 {
+  degrees_apart(@antenna, overhead(mission.earth_latitude, mission.earth_longitude))
+}
+
+pub fn is_earth_behind_moon(mission: Mission, second: Int) -> Bool {
+  is_behind_moon(mission, second, overhead(mission.earth_latitude, mission.earth_longitude))
+}
+
+pub fn is_sun_behind_moon(mission: Mission, second: Int) -> Bool {
+  is_behind_moon(mission, second, overhead(mission.sun_latitude, mission.sun_longitude))
+}
+
+// This goes by how wide the Moon looks from the craft, and the textbook's formula for an orbit.
+fn is_behind_moon(mission: Mission, second: Int, direction: Triple) -> Bool {
+  radius = 1737.4 + F64(mission.altitude)
+  along = F64(second) * (4902.8 / radius).sqrt() / radius
+  (node, tilt) = (radians(mission.node_longitude), radians(mission.inclination))
+  nadir = (
+    node.sin() * along.sin() * tilt.cos() - node.cos() * along.cos(),
+    -node.cos() * along.sin() * tilt.cos() - node.sin() * along.cos(),
+    -along.sin() * tilt.sin(),
+  )
+
+  degrees_apart(nadir, direction) <= (1737.4 / radius).asin().to_degrees()
+}
+
+fn overhead(latitude: Int, longitude: Int) -> Triple {
+  (north, east) = (radians(latitude), radians(longitude))
+  (north.cos() * east.cos(), north.cos() * east.sin(), north.sin())
+}
+
+fn radians(degrees: Int) -> F64 { F64(degrees) * tau / 360.0 }
+
+fn degrees_apart(a: Triple, b: Triple) -> F64 {
+  (chord, diagonal) = (squared_distance(a, b), squared_distance(a, (-b.0, -b.1, -b.2)))
+  2.0 * chord.sqrt().atan2(diagonal.sqrt()).to_degrees()
 }
 
 fn squared_distance(a: Triple, b: Triple) -> F64 {

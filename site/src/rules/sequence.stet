@@ -65,17 +65,54 @@ pub fn steps_csv(flight: Flight, review: Review) -> Text {
   file.take_text()
 }
 
-pub fn attitudes_csv(flight: Flight, review: Review) -> Text {
+// A row of the file of every second. Its flags are for the second that starts there. No second
+// starts at the last row, so that has no contact, and its Sun flag is for its own instant.
+data Reading { second: Int, sun_angle: F64, is_sun_in_camera: Bool, is_contact: Bool }
+
+fn readings(flight: Flight) -> List<Reading> {
+  claim result.size == flight.seconds() + 1
+  claim every second, reading in result {
+    reading.second == second
+      and identical(reading.sun_angle, flight.world.sun_angle(flight.attitude(second)))
+  }
+
+  claim every second, reading in result {
+    reading.is_sun_in_camera
+      == (sunlight.is_blinded(flight, second)
+        or (second < flight.seconds() and sunlight.is_blinded(flight, second + 1)))
+  }
+
+  // No row has contact if Earth is hidden there, or at the next row.
+  claim every second, reading in result {
+    if reading.is_contact {
+      not flight.world.is_earth_hidden(second) and not flight.world.is_earth_hidden(second + 1)
+    }
+  }
+
+  review = Review(flight)
+  List.filled_by(flight.seconds() + 1, second => Reading {
+    second,
+    sun_angle: flight.world.sun_angle(flight.attitude(second)),
+    is_sun_in_camera: if second < flight.seconds() {
+      spans.covers(review.glare, second)
+    } else {
+      sunlight.is_blinded(flight, second)
+    },
+    is_contact: spans.covers(review.contacts, second),
+  })
+}
+
+pub fn attitudes_csv(flight: Flight) -> Text {
   var file = csv.Writer.for_programs(','), attitude = flight.attitude(0)
   file.write_row(["time_s", "sun_angle_deg", "sun_in_camera", "contact", "qw", "qx", "qy", "qz"])
-  for second in 0..=flight.seconds() {
+  for reading in readings(flight) {
     // The sign is kept steady, so that a tool that interpolates doesn't go the long way round.
-    attitude = flight.attitude(second).on_side_of(attitude)
+    attitude = flight.attitude(reading.second).on_side_of(attitude)
     cells: List<Text> = [
-      "{second}",
-      flight.world.sun_angle(attitude).to_fixed(3),
-      "{spans.covers(review.glare, second)}",
-      "{spans.covers(review.contacts, second)}",
+      "{reading.second}",
+      reading.sun_angle.to_fixed(3),
+      "{reading.is_sun_in_camera}",
+      "{reading.is_contact}",
     ]
 
     file.write_row(cells + quaternion(attitude))

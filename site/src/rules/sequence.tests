@@ -1,5 +1,8 @@
 import ./clip { Clip, Detour }
-import ./helpers { plan_of, rolled }
+import ./helpers { Sketch, plain, plan_of, rolled, sketched }
+import ./mission { Mission }
+import ./plan { Plan }
+import ./reference { Axes, is_earth_behind_moon, is_sun_behind_moon }
 
 fn detoured() -> Flight {
   late = Clip { ..rolled(2, 300, 2200, 160), detour: Detour { sun_angle: 180, bearing: 0 } }
@@ -23,7 +26,7 @@ test "the sequence has each step and leg, with its findings" {
 }
 
 test "the attitudes have every second, and never jump" {
-  rows = csv.rows(attitudes_csv(detoured(), Review(detoured())), ',')
+  rows = csv.rows(attitudes_csv(detoured()), ',')
   expect rows.size == 1 + 7068 and rows[146][..4] == ["145", "135.000", "false", "false"]
   expect rows.count(row => row[3] == "true") == 100 + 1839
   quaternions = rows[1..].map(row => row[4..].filter_map(cell => cell.to_float()))
@@ -32,4 +35,87 @@ test "the attitudes have every second, and never jump" {
       expect (quaternions[second][part] - quaternions[second - 1][part]).abs() < 0.00873
     }
   }
+}
+
+fn attitude_rows(plan: Plan) -> List<List<Text>> { csv.rows(attitudes_csv(Flight(plan)), ',')[1..] }
+
+fn number(cell: Str) -> F64 { cell.to_float() else panic("that cell isn't a number") }
+
+fn read_attitude(cells: [Text]) -> Attitude {
+  [w, x, y, z] = cells.map(number) else panic("a quaternion has four parts")
+  expect (w * w + x * x + y * y + z * z).is_near(1.0, 1e-8)
+  Attitude { w, x, y, z }
+}
+
+// Nine decimals can move a quaternion by up to this many degrees.
+const file_rounding = 2e-7
+
+// Judges the file of every second by its own quaternions, as someone who's sent it would.
+fn expect_true_attitudes(plan: Plan) {
+  (mission, rows, last) = (plan.mission, attitude_rows(plan), plan.seconds())
+  expect rows.size == last + 1
+  axes = rows.map(row => Axes(read_attitude(row[4..])))
+  blinded = List.filled_by(rows.size, second => {
+    axes[second].degrees_from_sun(mission) < F64(mission.keep_out) - file_rounding
+      and not (mission.trusts_shadow and is_sun_behind_moon(mission, second))
+  })
+
+  limit = F64(mission.turn_rate.units) / 100.0 + 1e-6
+  aimed = aimed_at_earth(plan)
+  for second, row in rows {
+    next = min(second + 1, last)
+    expect row[0] == "{second}"
+    expect (number(row[1]) - axes[second].degrees_from_sun(mission)).abs() <= 0.0005 + file_rounding
+    expect row[2] == "{blinded[second] or blinded[next]}"
+    expect axes[second].degrees_to(axes[next]) <= limit + 2.0 * file_rounding
+
+    is_hidden = is_earth_behind_moon(mission, second) or is_earth_behind_moon(mission, next)
+    expect row[3] == "{aimed.any(it => it.start <= second < it.end) and not is_hidden}"
+    if row[3] == "true" {
+      expect axes[second].degrees_from_earth(mission) <= 1e-6 + file_rounding
+      expect axes[next].degrees_from_earth(mission) <= 1e-6 + file_rounding
+    }
+  }
+}
+
+// The plan's downlinks, less the missing seconds that the timeline shows.
+fn aimed_at_earth(plan: Plan) -> List<Span> {
+  turns = Flight(plan).turns
+  plan.schedule.clips.filter(clip => clip.target is :earth).map(clip => {
+    missing = turns.first_where(turn => turn.clip == clip)?.missing else 0
+    Span { start: clip.start + missing, end: clip.end }
+  })
+}
+
+test "every second's row agrees with a second opinion" (mission: Mission, sketches: List<Sketch>) {
+  set_time_limit(120s)
+  expect_true_attitudes(sketched(mission, sketches))
+}
+
+test "the contact column stops before Earth sets, and starts again after it has risen" {
+  // Earth is hidden from 2139.7 s to 4927.8 s, and the turn takes until 220 s.
+  plan = plan_of([rolled(1, 50, 100, 0), rolled(2, 150, 7067, -120)])
+  rows = attitude_rows(plan)
+  changes = List.filled_by(7067, i => i + 1).filter(i => rows[i][3] != rows[i - 1][3])
+  expect rows[0][3] == "false" and changes == [50, 100, 220, 2139, 4928, 7067]
+  expect_true_attitudes(plan)
+}
+
+test "the last row is flagged if the flight ends with the Sun in the camera" {
+  expect attitude_rows(plan_of([rolled(1, 0, 100, 90)]))[7067][..3] == ["7067", "0.000", "true"]
+}
+
+test "the last row goes by its own instant, if the camera enters or leaves the Sun just then" {
+  // Each turn is given up at 7067 s, one degree from the edge of the keep-out.
+  entering = plan_of([rolled(1, 0, 7006, 0), rolled(2, 7010, 7067, 170)])
+  expect attitude_rows(entering)[7065..].map(row => row[1..3].join(" "))
+    == ["31.000 false", "30.000 true", "29.000 true"]
+  leaving = plan_of([rolled(1, 0, 6947, 0), rolled(2, 7010, 7067, 170)])
+  expect attitude_rows(leaving)[7065..].map(row => row[1..3].join(" "))
+    == ["28.000 true", "29.000 true", "30.000 false"]
+}
+
+test "a trusted shadow clears the rows that are in it, and no others" {
+  mission = Mission { ..plain, inclination: 0, trusts_shadow: each(false, true) }
+  expect_true_attitudes(plan_of([rolled(1, 0, 100, 90)], mission))
 }

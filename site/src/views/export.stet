@@ -36,12 +36,7 @@ pub view Export() {
         >
           "Download sequence (CSV)"
         </button>
-        <button
-          on.click={download(
-            "attitudes.csv",
-            sequence.attitudes_csv(planner.flight, planner.review),
-          )}
-        >
+        <button on.click={download("attitudes.csv", sequence.attitudes_csv(planner.flight))}>
           "Download every second (CSV)"
         </button>
         <button class="ghost end" on.click={@is_open = false}>"Close"</button>

@@ -60,9 +60,11 @@ pub fn Review.findings_in(self, span: Span) -> List<Finding> {
   @findings.filter(finding => finding.step.span == span)
 }
 
-pub fn Finding.summary(self) -> Text {
-  "{@fault.label} {if @fault is :short_gap { "by" } else { "for" }} {@seconds} s"
+pub fn Fault.summary(self, seconds: Int) -> Text {
+  "{@label} {if self is :short_gap { "by" } else { "for" }} {seconds} s"
 }
+
+pub fn Finding.summary(self) -> Text { @fault.summary(@seconds) }
 
 // A short gap is found in a turn, but it's the clip that loses the time.
 pub fn Finding.concerns(self, clip: Clip) -> Bool {

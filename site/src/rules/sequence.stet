@@ -3,7 +3,7 @@ import csv
 import fields
 import ./attitude { Attitude }
 import ./flight { Flight, Step }
-import ./review { Review }
+import ./review { Fault, Review }
 import ./spans { Span }
 import ./sunlight
 
@@ -18,15 +18,26 @@ pub data Entry {
 
 pub Entry is fields.Fields
 
-pub fn entries(flight: Flight, review: Review) -> List<Entry> {
+pub fn entries(flight: Flight) -> List<Entry> {
+  review = Review(flight)
   flight.steps.flat_map(parts_of).map(((span, action)) => Entry {
     start: span.start,
     end: span.end,
     action,
     closest_to_sun: sunlight.show_angle(sunlight.closest_angle(flight, span)),
     contact_seconds: spans.total(spans.within(review.contacts, span)),
-    findings: review.findings.filter(it => span.has(it.start)).map(it => it.summary()).join("; "),
+    findings: describe_findings(review, span),
   })
+}
+
+// Each leg of a detour lists its own seconds of Sun. Any other finding is listed where it begins.
+fn describe_findings(review: Review, span: Span) -> Text {
+  sun_seconds = spans.total(spans.within(review.glare, span))
+  var lines = review.findings
+    .filter(finding => finding.fault is not :glare and span.has(finding.start))
+    .map(finding => finding.summary())
+  if sun_seconds > 0 { lines.insert(0, Fault.glare.summary(sun_seconds)) }
+  lines.join("; ")
 }
 
 // A detour is written as two entries, so that each turn in the file is about a single axis.
@@ -41,13 +52,13 @@ fn parts_of(step: Step) -> List<(Span, Text)> {
   parts.filter(((span, _)) => span.seconds() > 0)
 }
 
-pub fn steps_csv(flight: Flight, review: Review) -> Text {
+pub fn steps_csv(flight: Flight) -> Text {
   var file = csv.Writer.for_programs(',')
   file.write_row([
     "start_s", "end_s", "action", "closest_to_sun_deg", "contact_s", "findings",
     "start_qw", "start_qx", "start_qy", "start_qz", "end_qw", "end_qx", "end_qy", "end_qz",
   ])
-  for entry in entries(flight, review) {
+  for entry in entries(flight) {
     cells: List<Text> = [
       "{entry.start}",
       "{entry.end}",

@@ -10,7 +10,7 @@ fn detoured() -> Flight {
 }
 
 test "the sequence has each step and leg, with its findings" {
-  rows = csv.rows(steps_csv(detoured(), Review(detoured())), ',')
+  rows = csv.rows(steps_csv(detoured()), ',')
   expect rows.map(row => row[..6].join(",")) == [
     "start_s,end_s,action,closest_to_sun_deg,contact_s,findings",
     "0,100,Downlink to Earth,90.0,100,",
@@ -49,6 +49,37 @@ fn read_attitude(cells: [Text]) -> Attitude {
 
 // Nine decimals can move a quaternion by up to this many degrees.
 const file_rounding = 2e-7
+
+// How many seconds of a fault a cell lists, where `words` comes just before the number.
+fn listed(findings: Str, words: Str) -> Int {
+  findings.split(';').list().filter_map(it => it.trim().strip_prefix(words)).sum(rest => {
+    rest.trim().cut(' ').0.to_int() else panic("a finding gives its seconds")
+  })
+}
+
+// Judges the sequence by the file of every second.
+fn expect_true_steps(plan: Plan) {
+  (rows, seconds) = (csv.rows(steps_csv(Flight(plan)), ',')[1..], attitude_rows(plan))
+  var reached = 0
+  for row in rows {
+    (start, end) = (reached, row[1].to_int() else panic("a row has an end"))
+    expect row[0] == "{start}" and start < end
+    closest = seconds[start..=end].map(it => number(it[1])).sorted()[0]
+    expect closest - 0.1005 <= number(row[3]) <= closest + 0.0005
+    expect row[4] == "{seconds[start..end].count(it => it[3] == "true")}"
+    expect listed(row[5], "Sun in the camera for")
+      == seconds[start..end].count(it => it[2] == "true")
+    for (cells, second) in [(row[6..10], start), (row[10..], end)] {
+      expect Axes(read_attitude(cells)) == Axes(read_attitude(seconds[second][4..]))
+    }
+
+    reached = end
+  }
+
+  expect reached == plan.seconds()
+  expect rows.sum(row => listed(row[5], "Gap too short by"))
+    == Flight(plan).turns.sum(turn => turn.missing)
+}
 
 // Judges the file of every second by its own quaternions, as someone who's sent it would.
 fn expect_true_attitudes(plan: Plan) {
@@ -118,4 +149,38 @@ test "the last row goes by its own instant, if the camera enters or leaves the S
 test "a trusted shadow clears the rows that are in it, and no others" {
   mission = Mission { ..plain, inclination: 0, trusts_shadow: each(false, true) }
   expect_true_attitudes(plan_of([rolled(1, 0, 100, 90)], mission))
+}
+
+test "each row of the sequence agrees with its seconds" (mission: Mission, sketches: List<Sketch>) {
+  set_time_limit(120s)
+  expect_true_steps(sketched(mission, sketches))
+}
+
+// The first three rows after a downlink that ends at 100 s with the camera to the north.
+fn legs_to(clip: Clip) -> List<Text> {
+  plan = plan_of([rolled(1, 0, 100, 0), clip])
+  expect_true_steps(plan)
+  csv.rows(steps_csv(Flight(plan)), ',')[2..5].map(row => row[..6].join(","))
+}
+
+test "each leg of a detour lists its own seconds of Sun" {
+  detour = Detour { sun_angle: 0, bearing: 0 }
+  expect legs_to(Clip { ..rolled(2, 500, 600, 170), detour }) == [
+    "100,190,Turn to detour,0.0,0,Sun in the camera for 30 s",
+    "190,270,Turn to Earth,0.0,0,Sun in the camera for 30 s",
+    "270,500,Hold,80.0,0,",
+  ]
+}
+
+test "a leg that stays clear lists no Sun, and a short gap is listed once, where the gap ends" {
+  detour = Detour { sun_angle: 45, bearing: 0 }
+  expect legs_to(Clip { ..rolled(2, 120, 600, 170), detour }) == [
+    "100,145,Turn to detour,45.0,0,Gap too short by 150 s",
+    "145,270,Turn to Earth,0.0,0,Sun in the camera for 60 s",
+    "270,600,Downlink to Earth,80.0,330,",
+  ]
+  expect legs_to(Clip { ..rolled(2, 200, 600, 170), detour })[..2] == [
+    "100,145,Turn to detour,45.0,0,",
+    "145,270,Turn to Earth,0.0,0,Sun in the camera for 60 s; Gap too short by 70 s",
+  ]
 }

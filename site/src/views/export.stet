@@ -29,10 +29,7 @@ pub view Export() {
         <button
           class="primary"
           autofocus
-          on.click={download(
-            "pointing-sequence.csv",
-            sequence.steps_csv(planner.flight, planner.review),
-          )}
+          on.click={download("pointing-sequence.csv", sequence.steps_csv(planner.flight))}
         >
           "Download sequence (CSV)"
         </button>
@@ -48,7 +45,7 @@ pub view Export() {
 pub fn download(name: Str, text: Str) { Files.download(File([text], name)) }
 
 view Entries() {
-  live entries = sequence.entries(planner.flight, planner.review)
+  live entries = sequence.entries(planner.flight)
   live columns = [
     column("action", "Step", width: 170),
     column("start", "Start", width: 90),

@@ -53,6 +53,7 @@ fn parts_of(step: Step) -> List<(Span, Text)> {
 }
 
 pub fn steps_csv(flight: Flight) -> Text {
+  attitudes = steady_attitudes(flight)
   var file = csv.Writer.for_programs(',')
   file.write_row([
     "start_s", "end_s", "action", "closest_to_sun_deg", "contact_s", "findings",
@@ -68,9 +69,7 @@ pub fn steps_csv(flight: Flight) -> Text {
       entry.findings,
     ]
 
-    file.write_row(
-      cells + quaternion(flight.attitude(entry.start)) + quaternion(flight.attitude(entry.end))
-    )
+    file.write_row(cells + quaternion(attitudes[entry.start]) + quaternion(attitudes[entry.end]))
   }
 
   file.take_text()
@@ -114,11 +113,10 @@ fn readings(flight: Flight) -> List<Reading> {
 }
 
 pub fn attitudes_csv(flight: Flight) -> Text {
-  var file = csv.Writer.for_programs(','), attitude = flight.attitude(0)
+  attitudes = steady_attitudes(flight)
+  var file = csv.Writer.for_programs(',')
   file.write_row(["time_s", "sun_angle_deg", "sun_in_camera", "contact", "qw", "qx", "qy", "qz"])
   for reading in readings(flight) {
-    // The sign is kept steady, so that a tool that interpolates doesn't go the long way round.
-    attitude = flight.attitude(reading.second).on_side_of(attitude)
     cells: List<Text> = [
       "{reading.second}",
       reading.sun_angle.to_fixed(3),
@@ -126,10 +124,21 @@ pub fn attitudes_csv(flight: Flight) -> Text {
       "{reading.is_contact}",
     ]
 
-    file.write_row(cells + quaternion(attitude))
+    file.write_row(cells + quaternion(attitudes[reading.second]))
   }
 
   file.take_text()
+}
+
+// The quaternions' signs are kept steady, so that a tool that interpolates goes the way round that
+// was checked. For a half turn, nothing else says which way that is.
+fn steady_attitudes(flight: Flight) -> List<Attitude> {
+  var steady = List<Attitude>()
+  for attitude in flight.track.attitudes {
+    steady.push(attitude.on_side_of(steady.last() else attitude))
+  }
+
+  steady
 }
 
 fn quaternion(attitude: Attitude) -> List<Text> {

@@ -57,6 +57,21 @@ fn listed(findings: Str, words: Str) -> Int {
   })
 }
 
+// The seconds that were checked are on the arc that a tool gets by blending the two ends, with
+// their signs as they're written.
+fn expect_on_arc(seconds: [List<Text>]) {
+  arc = seconds.map(row => read_attitude(row[4..]))
+  (from, to) = (arc[0], arc[arc.size - 1])
+  for between in arc {
+    expect (arc_length(from, between) + arc_length(between, to) - arc_length(from, to)).abs() < 1e-7
+  }
+}
+
+fn arc_length(a: Attitude, b: Attitude) -> F64 {
+  chord = (a.w - b.w).hypot(a.x - b.x).hypot((a.y - b.y).hypot(a.z - b.z))
+  2.0 * (chord / 2.0).asin()
+}
+
 // Judges the sequence by the file of every second.
 fn expect_true_steps(plan: Plan) {
   (rows, seconds) = (csv.rows(steps_csv(Flight(plan)), ',')[1..], attitude_rows(plan))
@@ -69,10 +84,8 @@ fn expect_true_steps(plan: Plan) {
     expect row[4] == "{seconds[start..end].count(it => it[3] == "true")}"
     expect listed(row[5], "Sun in the camera for")
       == seconds[start..end].count(it => it[2] == "true")
-    for (cells, second) in [(row[6..10], start), (row[10..], end)] {
-      expect Axes(read_attitude(cells)) == Axes(read_attitude(seconds[second][4..]))
-    }
-
+    expect row[6..10] == seconds[start][4..] and row[10..] == seconds[end][4..]
+    if row[2].starts_with("Turn") { expect_on_arc(seconds[start..=end]) }
     reached = end
   }
 
@@ -183,4 +196,14 @@ test "a leg that stays clear lists no Sun, and a short gap is listed once, where
     "100,145,Turn to detour,45.0,0,",
     "145,270,Turn to Earth,0.0,0,Sun in the camera for 60 s; Gap too short by 70 s",
   ]
+}
+
+test "a half turn's quaternions say which way round was checked" {
+  // One way passes through the Sun, and the other keeps 90° from it.
+  (roll, closest, end_qx) = each((180, "0.0", -1.0), (-180, "90.0", 1.0))
+  plan = plan_of([rolled(1, 0, 100, 0), rolled(2, 500, 600, roll)])
+  row = csv.rows(steps_csv(Flight(plan)), ',')[2]
+  expect row[3] == closest
+  expect row[6..].map(number) == [1.0, 0.0, 0.0, 0.0, 0.0, end_qx, 0.0, 0.0]
+  expect_true_steps(plan)
 }

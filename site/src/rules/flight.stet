@@ -19,12 +19,87 @@ pub fn Step.title(self) -> Text {
 }
 
 // What the craft really does with a plan.
-pub data Flight { world: World, track: Track, steps: List<Step> = [], turns: List<Turn> = [] }
+pub type Flight {
+  pub readonly world: World,
+  pub readonly track: Track,
+  pub readonly steps: List<Step> = [],
+  pub readonly turns: List<Turn> = [],
+}
+  // The steps follow one another from 0 to the end, so each second is in just one of them.
+  claim start_of(@steps, @steps.size) == @track.seconds()
+  claim every place, step in @steps {
+    start_of(@steps, place) == step.span.start < step.span.end <= @track.seconds()
+  }
+  claim every later in 0..@steps.size {
+    every earlier in 0..later { @steps[earlier].span.end <= @steps[later].span.start }
+  }
+  // A turn that takes any time is one step, so the steps have all of the missing seconds.
+  claim every turn in @turns {
+    turn.start <= turn.clip.start
+      and (turn.needed() == 0 or any step in @steps { is_step_of(step, turn) })
+  }
+  claim every step in @steps {
+    if step.activity is :turn(_) {
+      any turn in @turns { is_step_of(step, turn) }
+    }
+  }
+  claim @steps.sum(missing_in) == @turns.sum(turn => turn.missing)
+
+// When the step in this place has to start.
+pub spec fn start_of(steps: [Step], place: Int) -> Int {
+  if 0 < place <= steps.size { steps[place - 1].span.end } else { 0 }
+}
+
+pub spec fn is_step_of(step: Step, turn: Turn) -> Bool {
+  identical(step.activity, Activity.turn(turn))
+    and step.span.start == turn.start
+    and step.span.end == min(turn.start + turn.needed(), turn.clip.end)
+}
+
+pub spec fn missing_in(step: Step) -> Int {
+  if step.activity is :turn(turn) { turn.missing } else { 0 }
+}
+
+// Whether a step points for the clip in this place, from the end of its missing seconds.
+pub spec fn is_pointing_for(step: Step, clips: [Clip], turns: [Turn], place: Int) -> Bool {
+  0 <= place < clips.size
+    and step.activity is :point(clip)
+    and clip == clips[place]
+    and step.span.start == clip.start + missing_before(turns, place)
+    and step.span.end == clip.end
+}
+
+pub spec fn missing_before(turns: [Turn], place: Int) -> Int {
+  if 0 < place <= turns.size { turns[place - 1].missing } else { 0 }
+}
 
 pub fn Flight.new(plan: Plan) -> Flight {
+  spec clips = plan.schedule.clips
+
   // The track has every second of the plan, and there's a turn between every two clips.
   claim result.track.seconds() == plan.seconds()
   claim result.turns.size == max(plan.schedule.clips.size - 1, 0)
+
+  // Each turn begins as one clip ends, from where the craft then is, and leads to the next clip.
+  claim every place, turn in result.turns {
+    turn.start == clips[place].end and turn.clip == clips[place + 1]
+  }
+
+  claim every turn in result.turns { result.has_planned(turn) }
+
+  // The craft points for all of each clip but its missing seconds, and at no other time.
+  claim every place, clip in clips {
+    clip.start + missing_before(result.turns, place) >= clip.end
+      or any step in result.steps { is_pointing_for(step, clips, result.turns, place) }
+  }
+
+  claim every step in result.steps {
+    if step.activity is :point(_) {
+      any place in 0..clips.size { is_pointing_for(step, clips, result.turns, place) }
+    }
+  }
+
+  claim identical(result.world, World(plan.mission)) and result.world.mission == plan.mission
 
   // The track's limit is the mission's, which is given in hundredths of a degree.
   claim (result.track.limit - F64(plan.mission.turn_rate.units) / 100.0).abs() <= 1e-12
@@ -33,7 +108,24 @@ pub fn Flight.new(plan: Plan) -> Flight {
   track = Track(first_attitude(world, plan), world.limit())
   var flight = Flight { world, track }
   for place, clip in plan.schedule.clips {
-    invariant flight.turns.size == max(place - 1, 0) and flight.seconds() <= plan.seconds()
+    invariant flight.turns.size == max(place - 1, 0)
+    invariant flight.seconds() == if place == 0 { 0 } else { clips[place - 1].end }
+    invariant identical(flight.world, world) and identical(flight.track.limit, world.limit())
+    invariant every at, turn in flight.turns {
+      turn.start == clips[at].end and turn.clip == clips[at + 1]
+    }
+
+    invariant every turn in flight.turns { flight.has_planned(turn) }
+    invariant every at in 0..place {
+      clips[at].start + missing_before(flight.turns, at) >= clips[at].end
+        or any step in flight.steps { is_pointing_for(step, clips, flight.turns, at) }
+    }
+
+    invariant every step in flight.steps {
+      if step.activity is :point(_) {
+        any at in 0..place { is_pointing_for(step, clips, flight.turns, at) }
+      }
+    }
 
     if place > 0 { flight.turn_to(clip) }
     flight.hold_until(clip.start)
@@ -42,6 +134,12 @@ pub fn Flight.new(plan: Plan) -> Flight {
 
   flight.hold_until(plan.seconds())
   flight
+}
+
+pub spec fn Flight.has_planned(self, turn: Turn) -> Bool {
+  turn.start < @track.attitudes.size
+    and identical(turn.from, @track.attitudes[turn.start])
+    and turn.is_timed_in(@world)
 }
 
 pub fn Flight.seconds(self) -> Size { @track.seconds() }
@@ -79,12 +177,13 @@ fn first_attitude(world: World, plan: Plan) -> Attitude {
 
 // A turn that outlasts its clip is given up, and the next one starts from wherever it has got to.
 fn Flight.turn_to(edit self, clip: Clip) {
+  proved require @seconds() <= clip.start
   claim @seconds() <= max(old @seconds(), clip.end) and @turns.size == old @turns.size + 1
   claim identical(@track.limit, old @track.limit)
 
   turn = Turn(@world, @track.latest(), @seconds(), clip)
   fly_turn(edit @track, turn, clip.end - turn.start)
-  @record(turn.start, :turn(turn))
+  record(edit @steps, turn.start, @track.seconds(), :turn(turn))
   @turns.push(turn)
 }
 
@@ -93,7 +192,7 @@ fn Flight.hold_until(edit self, second: Int) {
 
   (start, held) = (@seconds(), @track.latest())
   @track.steer_until(second, held)
-  @record(start, :hold)
+  record(edit @steps, start, @track.seconds(), :hold)
 }
 
 // The limit applies in a clip too, so the camera falls behind a crater that goes by too fast.
@@ -101,11 +200,10 @@ fn Flight.point(edit self, clip: Clip) {
   claim @seconds() == max(old @seconds(), clip.end) and identical(@track.limit, old @track.limit)
 
   start = @seconds()
-  while @seconds() < clip.end { @track.steer(@world.aim(clip, @seconds() + 1)) }
-  @record(start, :point(clip))
+  while @track.seconds() < clip.end { @track.steer(@world.aim(clip, @track.seconds() + 1)) }
+  record(edit @steps, start, @track.seconds(), :point(clip))
 }
 
-fn Flight.record(edit self, start: Size, take activity: Activity) {
-  span = Span { start, end: @seconds() }
-  if span.seconds() > 0 { @steps.push(Step { span, activity }) }
+fn record(edit steps: List<Step>, start: Size, end: Size, take activity: Activity) {
+  if start < end { steps.push(Step { span: Span { start, end }, activity }) }
 }

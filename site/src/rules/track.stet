@@ -10,6 +10,13 @@ pub type Track { pub readonly limit: F64, pub readonly attitudes: List<Attitude>
     degrees_between(@attitudes[second - 1], @attitudes[second]) - @limit <= 1e-6
   }
 
+// What has been flown is never changed, and nor is the limit.
+pub spec fn Track.continues(self, earlier: Track) -> Bool {
+  identical(@limit, earlier.limit)
+    and @attitudes.size >= earlier.attitudes.size
+    and every second, attitude in earlier.attitudes { identical(@attitudes[second], attitude) }
+}
+
 fn is_within_limit(from: Attitude, to: Attitude, limit: F64) -> Bool {
   from.degrees_to(to) - limit <= rounding
 }
@@ -20,7 +27,7 @@ pub fn Track.latest(self) -> Attitude { @attitudes[@seconds()] }
 
 // Flies one more second, turning toward `goal` as far as the limit allows.
 pub fn Track.steer(edit self, goal: Attitude) {
-  claim @attitudes.size == old @attitudes.size + 1
+  claim @attitudes.size == old @attitudes.size + 1 and @continues(old self)
 
   next = @latest().toward(goal, @limit)
 
@@ -30,7 +37,7 @@ pub fn Track.steer(edit self, goal: Attitude) {
 }
 
 pub fn Track.steer_until(edit self, second: Int, goal: Attitude) {
-  claim @seconds() == max(old @seconds(), second)
+  claim @seconds() == max(old @seconds(), second) and @continues(old self)
 
   while @seconds() < second { @steer(goal) }
 }

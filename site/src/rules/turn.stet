@@ -1,4 +1,4 @@
-import ./attitude { Attitude }
+import ./attitude { Attitude, degrees_between }
 import ./clip { Clip, Detour }
 import ./pace { Microdegrees }
 import ./spans { Span }
@@ -15,13 +15,22 @@ pub data Route { first: Leg, last: Leg }
 // too short, the turn doesn't hurry. It runs on past the clip's start by the `missing` seconds.
 pub data Turn { from: Attitude, start: Size, clip: Clip, route: Route, missing: Size }
 
+// The gap would be long enough for both legs with the missing seconds added, and not with any
+// fewer.
+pub spec fn Turn.is_timed_in(self, world: World) -> Bool {
+  on_time = @clip.start + @missing
+  identical(@route, Route(world, @from, @clip, on_time))
+    and @start + @route.first.seconds + @route.last.seconds <= on_time
+    and every arrival in @clip.start..on_time {
+      route = Route(world, @from, @clip, arrival)
+      @start + route.first.seconds + route.last.seconds > arrival
+    }
+}
+
 // A crater slides by while the craft is late, so each later arrival has a route of its own.
 pub fn Turn.new(world: World, from: Attitude, start: Size, clip: Clip) -> Turn {
-  // The gap would be long enough with the missing seconds added, and not with any fewer.
-  claim result.route.seconds() <= clip.start - start + result.missing
-  claim every arrival in clip.start..clip.start + result.missing {
-    Route(world, from, clip, arrival).seconds() > arrival - start
-  }
+  claim identical(result.from, from) and result.start == start and result.clip == clip
+  claim result.is_timed_in(world)
 
   // This ends, since no route is longer than two half turns.
   var arrival: Int = clip.start
@@ -54,6 +63,11 @@ pub fn Turn.span(self) -> Span {
 pub fn Turn.overrun(self) -> Span { Span { start: @clip.start, end: @clip.start + @missing } }
 
 pub fn Route.new(world: World, from: Attitude, clip: Clip, arrival: Int) -> Route {
+  // The legs join up, and lead to where the clip wants the craft when it arrives.
+  claim result.first.is_timed_from(from, world.rate)
+  claim result.last.is_timed_from(result.first.goal, world.rate)
+  claim identical(result.last.goal, world.aim(clip, arrival))
+
   goal = world.aim(clip, arrival)
   corner = if clip.detour is some(detour) {
     corner_at(waypoint(world, detour), from, goal)
@@ -66,6 +80,12 @@ pub fn Route.new(world: World, from: Attitude, clip: Clip, arrival: Int) -> Rout
 
 pub fn Route.seconds(self) -> Int { @first.seconds + @last.seconds }
 pub fn Route.degrees(self) -> F64 { pace.to_degrees(@first.angle + @last.angle) }
+
+// A leg gets the fewest whole seconds in which the limit covers its whole rotation.
+spec fn Leg.is_timed_from(self, from: Attitude, rate: Int) -> Bool {
+  (degrees_between(from, @goal) * 1e6).round().to_int() == some(Int(@angle))
+    and (@seconds - 1) * rate < @angle <= @seconds * rate
+}
 
 fn Leg.new(world: World, from: Attitude, goal: Attitude) -> Leg {
   angle = pace.from_degrees(from.degrees_to(goal))

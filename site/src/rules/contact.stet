@@ -12,8 +12,20 @@ pub fn blackouts(flight: Flight) -> List<Span> {
   spans.flagged(List.filled_by(flight.seconds(), second => hidden[second] or hidden[second + 1]))
 }
 
+pub spec fn is_aimed_at_earth(flight: Flight, second: Int) -> Bool {
+  any step in flight.steps {
+    step.span.start <= second < step.span.end
+      and step.activity is :point(clip)
+      and clip.target is :earth
+  }
+}
+
 // The parts of Earth clips in which the antenna has arrived, which leaves out any missing seconds.
 pub fn downlinks(flight: Flight) -> List<Span> {
+  claim every second: Int {
+    spans.covers(result, second) == is_aimed_at_earth(flight, second)
+  }
+
   flight.steps
     .filter(step => step.activity is :point(clip) and clip.target is :earth)
     .map(step => step.span)

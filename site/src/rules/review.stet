@@ -40,6 +40,26 @@ pub fn Review.new(flight: Flight) -> Review {
     every second in span.start..=span.end { not flight.world.is_earth_hidden(second) }
   }
 
+  // Every other second of a downlink is contact, once the craft has arrived, and nothing else is.
+  claim every second in 0..flight.seconds() {
+    spans.covers(result.contacts, second)
+      == (contact.is_aimed_at_earth(flight, second)
+        and not flight.world.is_earth_hidden(second)
+        and not flight.world.is_earth_hidden(second + 1))
+  }
+
+  // There's no contact in a turn, or in the seconds that it takes from its clip.
+  claim every turn in flight.turns {
+    every second in turn.start..min(turn.start + turn.needed(), turn.clip.end) {
+      not spans.covers(result.contacts, second)
+    }
+  }
+
+  // So the page's totals count each of those seconds once, and no others.
+  claim spans.are_in_order(result.glare) and spans.are_in_order(result.contacts)
+  claim every span in result.glare { span.end <= flight.seconds() }
+  claim every span in result.contacts { span.end <= flight.seconds() }
+
   var review = Review {
     glare: sunlight.glare(flight),
     shadows: sunlight.shadows(flight),

@@ -3,14 +3,49 @@ pub data Span { start: Size, end: Size }
 
 pub fn Span.seconds(self) -> Int { @end - @start }
 pub fn Span.has(self, second: Int) -> Bool { @start <= second < @end }
-pub fn covers(spans: [Span], second: Int) -> Bool { spans.any(span => span.has(second)) }
-pub fn total(spans: [Span]) -> Int { spans.sum(span => span.seconds()) }
+
+pub fn total(spans: [Span]) -> Int {
+  claim every end: Int {
+    if are_in_order(spans) and every span in spans { span.end <= end } {
+      result == count_covered(spans, 0, end)
+    }
+  }
+
+  prove every end: Int {
+    if are_in_order(spans) and every span in spans { span.end <= end } {
+      spans.sum(span => span.end - span.start) == count_covered(spans, 0, end)
+    }
+  } by {
+    overlaps_add_up(spans, 0, end)
+  }
+
+  spans.sum(span => span.seconds())
+}
+
+pub fn covers(spans: [Span], second: Int) -> Bool {
+  claim result == any span in spans { span.start <= second < span.end }
+
+  spans.any(span => span.has(second))
+}
+
+// No second is in two of these spans, so their total counts none twice.
+pub spec fn are_in_order(spans: [Span]) -> Bool {
+  every later, span in spans {
+    span.start < span.end and every earlier in 0..later { spans[earlier].end <= span.start }
+  }
+}
+
+// How many of the seconds from `start` up to `end` are covered, counted one by one.
+pub spec fn count_covered(spans: [Span], start: Int, end: Int) -> Int {
+  range_list(start, end).count(second => covers(spans, second))
+}
 
 // Gathers the seconds whose flags are set into runs. Each check of a flight is reported this way.
 pub fn flagged(flags: [Bool]) -> List<Span> {
   claim every second in 0..flags.size { covers(result, second) == flags[second] }
   claim every span in result { span.start < span.end <= flags.size }
   claim result.sum(span => span.seconds()) == flags.count(flag => flag)
+  claim are_in_order(result)
 
   var runs = List<Span>()
   for second, is_set in flags {
@@ -31,7 +66,35 @@ pub fn within(spans: [Span], window: Span) -> List<Span> {
     covers(result, second) == (covers(spans, second) and window.has(second))
   }
 
+  claim if are_in_order(spans) {
+    total(result) == count_covered(spans, window.start, window.end)
+  }
+
+  proof if are_in_order(spans) { overlaps_add_up(spans, window.start, window.end) }
   spans
     .map(span => Span { start: max(span.start, window.start), end: min(span.end, window.end) })
     .filter(span => span.start < span.end)
+}
+
+spec fn overlap(span: Span, start: Int, end: Int) -> Int {
+  max(min(span.end, end) - max(span.start, start), 0)
+}
+
+proof fn overlaps_add_up(spans: [Span], start: Int, end: Int) {
+  require are_in_order(spans)
+  decreases max(end - start, 0)
+  claim spans.sum(span => overlap(span, start, end)) == count_covered(spans, start, end)
+
+  if start < end {
+    overlaps_add_up(spans, start, end - 1)
+    one_more_second(spans, start, end - 1)
+  }
+}
+
+proof fn one_more_second(spans: [Span], start: Int, second: Int) {
+  require are_in_order(spans), start <= second
+  claim spans.sum(span => overlap(span, start, second + 1))
+    == spans.sum(span => overlap(span, start, second)) + Int(covers(spans, second))
+
+  if spans.size > 0 { one_more_second(spans[..spans.size - 1], start, second) }
 }

@@ -1,10 +1,11 @@
 import ./attitude { rounding }
 import ./clip { Clip }
 import ./contact
-import ./flight { Flight, Step }
+import ./flight { Activity, Flight, Step, missing_in, start_of }
 import ./moon { Crater }
 import ./spans { Span }
 import ./sunlight
+import ./turn { Turn }
 
 // A serious fault means that the plan can't be flown as it's drawn. The others only waste time.
 pub table Fault | label: Str              | is_serious: Bool {
@@ -60,6 +61,22 @@ pub fn Review.new(flight: Flight) -> Review {
   claim every span in result.glare { span.end <= flight.seconds() }
   claim every span in result.contacts { span.end <= flight.seconds() }
 
+  // The findings add up to all the seconds of Sun, and to all of the turns' missing seconds.
+  claim seconds_in(result.findings, :glare)
+    == spans.count_covered(result.glare, 0, flight.seconds())
+  claim seconds_in(result.findings, :short_gap) == flight.turns.sum(turn => turn.missing)
+
+  // Each short gap is listed with its own missing seconds, and no other gap is.
+  claim every turn in flight.turns {
+    turn.missing == 0 or any finding in result.findings { shows_missing(finding, turn) }
+  }
+
+  claim every finding in result.findings {
+    if finding.fault is :short_gap {
+      any turn in flight.turns { shows_missing(finding, turn) }
+    }
+  }
+
   var review = Review {
     glare: sunlight.glare(flight),
     shadows: sunlight.shadows(flight),
@@ -67,11 +84,44 @@ pub fn Review.new(flight: Flight) -> Review {
     contacts: contact.contacts(flight, contact.downlinks(flight)),
   }
 
-  for step in flight.steps { review.check(flight, step) }
+  for place, step in flight.steps {
+    invariant seconds_in(review.findings, :glare)
+      == spans.count_covered(review.glare, 0, start_of(flight.steps, place))
+    invariant seconds_in(review.findings, :short_gap) == flight.steps[..place].sum(missing_in)
+    invariant every done in flight.steps[..place] {
+      if done.activity is :turn(turn) and turn.missing > 0 {
+        any finding in review.findings { shows_missing(finding, turn) }
+      }
+    }
+
+    invariant every finding in review.findings {
+      if finding.fault is :short_gap {
+        any turn in flight.turns { shows_missing(finding, turn) }
+      }
+    }
+
+    proof range_list_join(0, step.span.start, step.span.end)
+    review.check(flight, step)
+  }
+
   review
 }
 
+pub spec fn seconds_in(findings: [Finding], fault: Fault) -> Int {
+  findings.sum(finding => if finding.fault == fault { finding.seconds } else { 0 })
+}
+
+spec fn shows_missing(finding: Finding, turn: Turn) -> Bool {
+  finding.fault is :short_gap
+    and finding.seconds == turn.missing
+    and finding.seconds > 0
+    and finding.start == turn.clip.start
+    and identical(finding.step.activity, Activity.turn(turn))
+}
+
 pub fn Review.seconds_of(self, fault: Fault) -> Int {
+  claim result == seconds_in(@findings, fault)
+
   @findings.filter(finding => finding.fault == fault).sum(finding => finding.seconds)
 }
 
@@ -96,6 +146,23 @@ pub fn Finding.concerns(self, clip: Clip) -> Bool {
 }
 
 fn Review.check(edit self, flight: Flight, step: Step) {
+  proved require spans.are_in_order(@glare)
+  claim seconds_in(@findings, :glare)
+    == seconds_in(old @findings, :glare)
+      + spans.count_covered(@glare, step.span.start, step.span.end)
+  claim seconds_in(@findings, :short_gap)
+    == seconds_in(old @findings, :short_gap) + missing_in(step)
+  claim adds_to(@findings, old @findings)
+  claim if step.activity is :turn(turn) and turn.missing > 0 {
+    any finding in @findings { shows_missing(finding, turn) }
+  }
+
+  claim every finding in @findings[old @findings.size..] {
+    if finding.fault is :short_gap {
+      step.activity is :turn(turn) and shows_missing(finding, turn)
+    }
+  }
+
   @report(:glare, spans.within(@glare, step.span), step)
   match step.activity {
     :hold => {}
@@ -107,6 +174,11 @@ fn Review.check(edit self, flight: Flight, step: Step) {
   }
 }
 
+spec fn adds_to(findings: [Finding], earlier: [Finding]) -> Bool {
+  findings.size >= earlier.size
+    and every place, finding in earlier { identical(findings[place], finding) }
+}
+
 fn Review.report(edit self, fault: Fault, faulty: [Span], step: Step) {
   seconds = spans.total(faulty)
   if seconds > 0 {
@@ -115,8 +187,19 @@ fn Review.report(edit self, fault: Fault, faulty: [Span], step: Step) {
 }
 
 fn Review.check_imaging(edit self, flight: Flight, step: Step, clip: Clip, crater: Crater) {
+  claim adds_to(@findings, old @findings)
+  claim seconds_in(@findings, :glare) == seconds_in(old @findings, :glare)
+  claim seconds_in(@findings, :short_gap) == seconds_in(old @findings, :short_gap)
+  claim every finding in @findings[old @findings.size..] {
+    finding.fault is :below_horizon | :lagging | :dark
+  }
+
   var spoiled = Map<Fault, Finding>()
   for second in step.span.start..step.span.end {
+    invariant every fault, finding in spoiled {
+      finding.fault == fault and fault is :below_horizon | :lagging | :dark
+    }
+
     if what_spoils(flight, clip, crater, second) is some(fault) {
       spoiled.get_or_insert(fault, Finding { fault, start: second, seconds: 0, step }).seconds += 1
     } else {

@@ -19,6 +19,18 @@ test "the missing seconds aren't cut off at the end of a short clip" {
   expect review_of([rolled(1, 0, 100, 0), rolled(2, 110, 140, -120)]).seconds_of(:short_gap) == 110
 }
 
+test "each short gap is found once, and one that's just long enough isn't" {
+  // The turns need 120 s each. They have 119 s, 120 s and no time at all.
+  review = review_of([
+    rolled(1, 0, 100, 0),
+    rolled(2, 219, 400, -120),
+    rolled(3, 520, 600, 0),
+    rolled(4, 600, 900, -120),
+  ])
+  expect review.lines() == ["219: Gap too short by 1 s", "600: Gap too short by 120 s"]
+  expect review.seconds_of(:short_gap) == 121
+}
+
 test "a downlink is told how much of it the Moon hides" {
   expect review_of([downlink(1, 2000, 3000)]).lines() == ["2139: Earth behind the Moon for 861 s"]
 }

@@ -40,6 +40,8 @@ pub fn contacts(flight: Flight, aimed: [Span]) -> List<Span> {
         and not flight.world.is_earth_hidden(second + 1))
   }
 
+  claim spans.are_runs(result, flight.seconds())
+
   // Earth is in view from the first instant of each contact to its last.
   claim every contact in result {
     every second in contact.start..=contact.end { not flight.world.is_earth_hidden(second) }

@@ -1,4 +1,4 @@
-import ./attitude { rounding }
+import ./attitude { degrees_between, rounding }
 import ./clip { Clip }
 import ./contact
 import ./flight { Activity, Flight, Step, missing_in, start_of }
@@ -57,9 +57,8 @@ pub fn Review.new(flight: Flight) -> Review {
   }
 
   // So the page's totals count each of those seconds once, and no others.
-  claim spans.are_in_order(result.glare) and spans.are_in_order(result.contacts)
-  claim every span in result.glare { span.end <= flight.seconds() }
-  claim every span in result.contacts { span.end <= flight.seconds() }
+  claim spans.are_runs(result.glare, flight.seconds())
+  claim spans.are_runs(result.contacts, flight.seconds())
 
   // The findings add up to all the seconds of Sun, and to all of the turns' missing seconds.
   claim seconds_in(result.findings, :glare)
@@ -76,6 +75,12 @@ pub fn Review.new(flight: Flight) -> Review {
       any turn in flight.turns { shows_missing(finding, turn) }
     }
   }
+
+  // Export warns just when there's Sun in the camera, a short gap or a crater that's too fast.
+  claim result.has_serious_fault()
+    == (not result.glare.is_empty()
+      or flight.turns.any(turn => turn.missing > 0)
+      or any step in flight.steps { lags_in(flight, step) })
 
   var review = Review {
     glare: sunlight.glare(flight),
@@ -100,11 +105,27 @@ pub fn Review.new(flight: Flight) -> Review {
       }
     }
 
+    invariant every finding in review.findings { finding.seconds > 0 }
+    invariant has_fault(review.findings, :lagging)
+      == any done in flight.steps[..place] { lags_in(flight, done) }
+
     proof range_list_join(0, step.span.start, step.span.end)
     review.check(flight, step)
   }
 
+  proof is_found_if_timed(review.findings, :glare)
+  proof is_found_if_timed(review.findings, :short_gap)
+  proof spans.some_second_is_covered(review.glare, flight.seconds())
+  prove has_fault(review.findings, :glare) == not review.glare.is_empty()
+  prove has_fault(review.findings, :short_gap) == flight.turns.any(turn => turn.missing > 0)
+  prove has_fault(review.findings, :lagging) == any step in flight.steps { lags_in(flight, step) }
   review
+}
+
+proof fn is_found_if_timed(findings: [Finding], fault: Fault) {
+  require every finding in findings { finding.seconds > 0 }
+  claim seconds_in(findings, fault) >= 0
+  claim has_fault(findings, fault) == (seconds_in(findings, fault) > 0)
 }
 
 pub spec fn seconds_in(findings: [Finding], fault: Fault) -> Int {
@@ -117,6 +138,32 @@ spec fn shows_missing(finding: Finding, turn: Turn) -> Bool {
     and finding.seconds > 0
     and finding.start == turn.clip.start
     and identical(finding.step.activity, Activity.turn(turn))
+}
+
+spec fn has_fault(findings: [Finding], fault: Fault) -> Bool {
+  any finding in findings { finding.fault == fault }
+}
+
+// Whether a step has the camera off a crater that's in view, as any of its seconds begins.
+spec fn lags_in(flight: Flight, step: Step) -> Bool {
+  step.activity is :point(clip)
+    and clip.target is :crater(crater)
+    and any second in step.span.start..step.span.end { is_off_target(flight, clip, crater, second) }
+}
+
+spec fn is_off_target(flight: Flight, clip: Clip, crater: Crater, second: Int) -> Bool {
+  0 <= second < flight.track.attitudes.size
+    and flight.world.can_see(crater, second)
+    and degrees_between(flight.track.attitudes[second], flight.world.aim(clip, second)) > 1e-6
+}
+
+pub fn Review.has_serious_fault(self) -> Bool {
+  claim result
+    == (has_fault(@findings, :glare)
+      or has_fault(@findings, :short_gap)
+      or has_fault(@findings, :lagging))
+
+  @findings.any(finding => finding.fault.is_serious)
 }
 
 pub fn Review.seconds_of(self, fault: Fault) -> Int {
@@ -153,6 +200,9 @@ fn Review.check(edit self, flight: Flight, step: Step) {
   claim seconds_in(@findings, :short_gap)
     == seconds_in(old @findings, :short_gap) + missing_in(step)
   claim adds_to(@findings, old @findings)
+  claim every finding in @findings[old @findings.size..] { finding.seconds > 0 }
+  claim has_fault(@findings, :lagging)
+    == (has_fault(old @findings, :lagging) or lags_in(flight, step))
   claim if step.activity is :turn(turn) and turn.missing > 0 {
     any finding in @findings { shows_missing(finding, turn) }
   }
@@ -191,14 +241,22 @@ fn Review.check_imaging(edit self, flight: Flight, step: Step, clip: Clip, crate
   claim seconds_in(@findings, :glare) == seconds_in(old @findings, :glare)
   claim seconds_in(@findings, :short_gap) == seconds_in(old @findings, :short_gap)
   claim every finding in @findings[old @findings.size..] {
-    finding.fault is :below_horizon | :lagging | :dark
+    finding.fault is :below_horizon | :lagging | :dark and finding.seconds > 0
   }
+
+  claim has_fault(@findings, :lagging)
+    == (has_fault(old @findings, :lagging) or any second in step.span.start..step.span.end {
+      is_off_target(flight, clip, crater, second)
+    })
 
   var spoiled = Map<Fault, Finding>()
   for second in step.span.start..step.span.end {
     invariant every fault, finding in spoiled {
-      finding.fault == fault and fault is :below_horizon | :lagging | :dark
+      finding.fault == fault and fault is :below_horizon | :lagging | :dark and finding.seconds > 0
     }
+
+    invariant spoiled.has(:lagging)
+      == any done in step.span.start..second { is_off_target(flight, clip, crater, done) }
 
     if what_spoils(flight, clip, crater, second) is some(fault) {
       spoiled.get_or_insert(fault, Finding { fault, start: second, seconds: 0, step }).seconds += 1
@@ -211,6 +269,9 @@ fn Review.check_imaging(edit self, flight: Flight, step: Step, clip: Clip, crate
 }
 
 fn what_spoils(flight: Flight, clip: Clip, crater: Crater, second: Int) -> Fault? {
+  claim (result is some(:lagging)) == is_off_target(flight, clip, crater, second)
+  claim result is none | some(:below_horizon | :lagging | :dark)
+
   world = flight.world
   if not world.can_see(crater, second) { return :below_horizon }
   if flight.attitude(second).degrees_to(world.aim(clip, second)) > rounding { return :lagging }

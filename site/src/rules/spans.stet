@@ -6,15 +6,7 @@ pub fn Span.has(self, second: Int) -> Bool { @start <= second < @end }
 
 pub fn total(spans: [Span]) -> Int {
   claim every end: Int {
-    if are_in_order(spans) and every span in spans { span.end <= end } {
-      result == count_covered(spans, 0, end)
-    }
-  }
-
-  prove every end: Int {
-    if are_in_order(spans) and every span in spans { span.end <= end } {
-      spans.sum(span => span.end - span.start) == count_covered(spans, 0, end)
-    }
+    if are_runs(spans, end) { result == count_covered(spans, 0, end) }
   } by {
     overlaps_add_up(spans, 0, end)
   }
@@ -35,6 +27,10 @@ pub spec fn are_in_order(spans: [Span]) -> Bool {
   }
 }
 
+pub spec fn are_runs(spans: [Span], end: Int) -> Bool {
+  are_in_order(spans) and every span in spans { span.end <= end }
+}
+
 // How many of the seconds from `start` up to `end` are covered, counted one by one.
 pub spec fn count_covered(spans: [Span], start: Int, end: Int) -> Int {
   range_list(start, end).count(second => covers(spans, second))
@@ -45,7 +41,7 @@ pub fn flagged(flags: [Bool]) -> List<Span> {
   claim every second in 0..flags.size { covers(result, second) == flags[second] }
   claim every span in result { span.start < span.end <= flags.size }
   claim result.sum(span => span.seconds()) == flags.count(flag => flag)
-  claim are_in_order(result)
+  claim are_runs(result, flags.size)
 
   var runs = List<Span>()
   for second, is_set in flags {
@@ -97,4 +93,11 @@ proof fn one_more_second(spans: [Span], start: Int, second: Int) {
     == spans.sum(span => overlap(span, start, second)) + Int(covers(spans, second))
 
   if spans.size > 0 { one_more_second(spans[..spans.size - 1], start, second) }
+}
+
+pub proof fn some_second_is_covered(spans: [Span], end: Int) {
+  require are_runs(spans, end)
+  claim (count_covered(spans, 0, end) > 0) == not spans.is_empty()
+
+  overlaps_add_up(spans, 0, end)
 }

@@ -21,6 +21,8 @@ pub fn glare(flight: Flight) -> List<Span> {
     spans.covers(result, second) == (is_blinded(flight, second) or is_blinded(flight, second + 1))
   }
 
+  claim spans.are_runs(result, flight.seconds())
+
   // A flight that's called safe never has a sunlit camera inside the keep-out, even at its very
   // end.
   claim if result.is_empty() and flight.seconds() > 0 {

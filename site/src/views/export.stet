@@ -13,7 +13,7 @@ pub view Export() {
   if @is_open {
     <dialog.Dialog class="wide-dialog" aria-label="Pointing sequence" on.close={@is_open = false}>
       <h2>"Pointing sequence"</h2>
-      if planner.review.findings.any(finding => finding.fault.is_serious) {
+      if planner.review.has_serious_fault() {
         <p class="bad">
           "This sequence can't be flown safely as planned. Its file lists each finding."
         </p>

@@ -1,4 +1,8 @@
 import test_tabs { css, open_tab }
+import ../rules/helpers { downlink, imaging, plain, plan_of, rolled }
+import ../rules/mission { Mission }
+import ../rules/plan { Plan }
+import ./page_helpers { open_plan }
 
 with test_tabs
 
@@ -25,4 +29,37 @@ test "a mended plan is exported with its detour" {
   expect tab.downloads()[0].text().contains("Turn to detour")
   tab.click("Close")
   expect tab.count(css("dialog")) == 0
+}
+
+// Opens a plan that has just one finding, and gives what Export says of it.
+fn verdict_on(plan: Plan, finding: Str) -> List<Text> {
+  tab = open_plan(plan)
+  [listed] = tab.texts(css(".findings strong")) else panic("the plan should have one finding")
+  expect listed.starts_with(finding)
+  tab.click("Export")
+  expect tab.texts(css("dialog tbody .bad")).has(listed)
+  tab.texts(css("dialog p.bad, dialog p.good"))
+}
+
+test "Sun in the camera, a short gap and a pass that's too fast each bring the warning alone" {
+  slow = Mission { ..plain, turn_rate: 0.5 }
+  for (plan, finding) in [
+    (plan_of([rolled(1, 0, 100, 0), rolled(2, 500, 600, 170)]), "Sun in the camera for 60 s"),
+    (plan_of([rolled(1, 0, 100, 0), rolled(2, 219, 600, -120)]), "Gap too short by 1 s"),
+    (plan_of([imaging(1, :peary, 1500, 2000)], slow), "Too fast to track"),
+  ] {
+    expect verdict_on(plan, finding)
+      == ["This sequence can't be flown safely as planned. Its file lists each finding."]
+  }
+}
+
+test "a fault that only wastes time is listed, and brings no warning" {
+  for (clip, finding) in [
+    (downlink(1, 2000, 3000), "Earth behind the Moon for 861 s"),
+    (imaging(1, :plato, 4000, 4100), "Below the horizon for 100 s"),
+    (imaging(1, :ptolemaeus, 0, 100), "Crater in darkness for 100 s"),
+  ] {
+    expect verdict_on(plan_of([clip]), finding)
+      == ["The camera stays out of the Sun, and every turn fits its gap."]
+  }
 }

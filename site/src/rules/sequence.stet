@@ -2,7 +2,8 @@
 import csv
 import fields
 import ./attitude { Attitude }
-import ./flight { Flight, Step }
+import ./contact
+import ./flight { Flight, start_of }
 import ./review { Fault, Review }
 import ./spans { Span }
 import ./sunlight
@@ -19,37 +20,60 @@ pub data Entry {
 pub Entry is fields.Fields
 
 pub fn entries(flight: Flight) -> List<Entry> {
+  // The entries follow one another from 0 to the end, so each second is in just one of them.
+  claim end_of(result) == flight.seconds()
+  claim every place, entry in result { end_of(result[..place]) == entry.start < entry.end }
+  claim every entry in result { agrees_with(entry, Review(flight)) }
+
   review = Review(flight)
-  flight.steps.flat_map(parts_of).map(((span, action)) => Entry {
+  var listed = List<Entry>()
+  for place, step in flight.steps {
+    invariant end_of(listed) == start_of(flight.steps, place)
+    invariant every at, entry in listed { end_of(listed[..at]) == entry.start < entry.end }
+    invariant every entry in listed { agrees_with(entry, review) }
+
+    // A detour is written as two entries, so that each turn in the file is about a single axis.
+    first_leg = if step.activity is :turn(turn) { turn.route.first.seconds } else { 0 }
+    corner = min(step.span.start + first_leg, step.span.end)
+    if step.span.start < corner {
+      listed.push(Entry(flight, review, Span { ..step.span, end: corner }, "Turn to detour"))
+    }
+
+    if corner < step.span.end {
+      listed.push(Entry(flight, review, Span { ..step.span, start: corner }, step.title()))
+    }
+  }
+
+  listed
+}
+
+spec fn end_of(entries: [Entry]) -> Int { entries.last()?.end else 0 }
+
+// An entry has just its own seconds of contact, and lists any seconds of Sun first.
+spec fn agrees_with(entry: Entry, review: Review) -> Bool {
+  sun_seconds = spans.count_covered(review.glare, entry.start, entry.end)
+  entry.contact_seconds == spans.count_covered(review.contacts, entry.start, entry.end)
+    and (sun_seconds == 0 or entry.findings.starts_with("Sun in the camera for {sun_seconds} s"))
+}
+
+fn Entry.new(flight: Flight, review: Review, span: Span, take action: Text) -> Entry {
+  proved require spans.are_in_order(review.glare), spans.are_in_order(review.contacts)
+  claim result.start == span.start and result.end == span.end and agrees_with(result, review)
+
+  // Each leg of a detour lists its own seconds of Sun. Any other finding is listed where it begins.
+  sun_seconds = spans.total(spans.within(review.glare, span))
+  var findings = review.findings
+    .filter(finding => finding.fault is not :glare and span.has(finding.start))
+    .map(finding => finding.summary())
+  if sun_seconds > 0 { findings.insert(0, Fault.glare.summary(sun_seconds)) }
+  Entry {
     start: span.start,
     end: span.end,
     action,
     closest_to_sun: sunlight.show_angle(sunlight.closest_angle(flight, span)),
     contact_seconds: spans.total(spans.within(review.contacts, span)),
-    findings: describe_findings(review, span),
-  })
-}
-
-// Each leg of a detour lists its own seconds of Sun. Any other finding is listed where it begins.
-fn describe_findings(review: Review, span: Span) -> Text {
-  sun_seconds = spans.total(spans.within(review.glare, span))
-  var lines = review.findings
-    .filter(finding => finding.fault is not :glare and span.has(finding.start))
-    .map(finding => finding.summary())
-  if sun_seconds > 0 { lines.insert(0, Fault.glare.summary(sun_seconds)) }
-  lines.join("; ")
-}
-
-// A detour is written as two entries, so that each turn in the file is about a single axis.
-fn parts_of(step: Step) -> List<(Span, Text)> {
-  first_leg = if step.activity is :turn(turn) { turn.route.first.seconds } else { 0 }
-  corner = min(step.span.start + first_leg, step.span.end)
-  parts = [
-    (Span { ..step.span, end: corner }, "Turn to detour"),
-    (Span { ..step.span, start: corner }, step.title()),
-  ]
-
-  parts.filter(((span, _)) => span.seconds() > 0)
+    findings: findings.join("; "),
+  }
 }
 
 pub fn steps_csv(flight: Flight) -> Text {
@@ -90,6 +114,13 @@ fn readings(flight: Flight) -> List<Reading> {
     reading.is_sun_in_camera
       == (sunlight.is_blinded(flight, second)
         or (second < flight.seconds() and sunlight.is_blinded(flight, second + 1)))
+  }
+
+  claim every second, reading in result {
+    reading.is_contact
+      == (contact.is_aimed_at_earth(flight, second)
+        and not flight.world.is_earth_hidden(second)
+        and not flight.world.is_earth_hidden(second + 1))
   }
 
   // No row has contact if Earth is hidden there, or at the next row.
@@ -133,6 +164,12 @@ pub fn attitudes_csv(flight: Flight) -> Text {
 // The quaternions' signs are kept steady, so that a tool that interpolates goes the way round that
 // was checked. For a half turn, nothing else says which way that is.
 fn steady_attitudes(flight: Flight) -> List<Attitude> {
+  claim result.size == flight.track.attitudes.size
+  claim every second, it in flight.track.attitudes {
+    opposite = Attitude { w: it.w * -1.0, x: it.x * -1.0, y: it.y * -1.0, z: it.z * -1.0 }
+    identical(result[second], it) or identical(result[second], opposite)
+  }
+
   var steady = List<Attitude>()
   for attitude in flight.track.attitudes {
     steady.push(attitude.on_side_of(steady.last() else attitude))

@@ -1,0 +1,44 @@
+// These follow a plan all the way to what the page says of it, so they cover the joins between the
+// flight and the review.
+import ./flight { Flight, missing_before }
+import ./plan { Plan }
+import ./review { Review }
+import ./spans
+
+// A plan that's exported with no warning keeps the Sun out of the camera, from its first instant to
+// its last.
+pub proof fn no_warning_means_no_sun(plan: Plan, second: Int) {
+  claim if Flight(plan) returns flight and Review(flight) returns review {
+    if not review.has_serious_fault() and 0 <= second <= flight.seconds() and flight.seconds() > 0 {
+      flight.world.sun_angle(flight.attitude(second)) >= F64(plan.mission.keep_out)
+        or (plan.mission.trusts_shadow and flight.world.is_in_shadow(second))
+    }
+  }
+}
+
+// In such a plan, each turn also fits between its two clips.
+pub proof fn no_warning_means_turns_fit(plan: Plan) {
+  spec clips = plan.schedule.clips
+  claim if Flight(plan) returns flight and Review(flight) returns review {
+    review.has_serious_fault() or every place, turn in flight.turns {
+      turn.route.first.seconds + turn.route.last.seconds
+        <= clips[place + 1].start - clips[place].end
+    }
+  }
+}
+
+// A second is contact just when it's in a downlink, after that clip's missing seconds, and has
+// Earth in view at both its ends.
+pub proof fn contact_follows_the_plan(plan: Plan, second: Int) {
+  claim if Flight(plan) returns flight and Review(flight) returns review {
+    is_in_downlink = any place, clip in plan.schedule.clips {
+      clip.target is :earth
+        and clip.start + missing_before(flight.turns, place) <= second < clip.end
+    }
+
+    spans.covers(review.contacts, second)
+      == (is_in_downlink
+        and not flight.world.is_earth_hidden(second)
+        and not flight.world.is_earth_hidden(second + 1))
+  }
+}

@@ -81,6 +81,8 @@ test "steps fill the timeline, and each clip starts on target" (
       expect flight.attitude(reached).degrees_to(flight.world.aim(clip, reached)) < 1e-9
     }
 
+    // The timeline draws a turn over this span.
+    if step.activity is :turn(turn) { expect turn.span() == step.span }
     reached = step.span.end
   }
 

@@ -1,5 +1,6 @@
 import test_tabs { css, open_tab }
-import ../rules/helpers { plan_of, rolled }
+import ../rules/clip { Detour }
+import ../rules/helpers { downlink, plan_of, rolled }
 import ./page_helpers { block, open_plan }
 
 with test_tabs
@@ -37,4 +38,17 @@ test "a turn that ends in the Sun says that no detour will do" {
   tab = open_plan(plan_of([rolled(1, 0, 100, 0), rolled(2, 500, 600, 80)]))
   tab.click("Add a detour")
   expect tab.has_text(css(".toast"), "No detour was found") and tab.is_disabled("Undo")
+}
+
+test "the all-clear gives the closest that any turn comes to the Sun" {
+  // Both clips are 90° from the Sun, and the detour between them is 40° from it.
+  back = Clip { ..rolled(2, 500, 600, 0), detour: Detour { sun_angle: 40, bearing: 0 } }
+  tab = open_plan(plan_of([rolled(1, 0, 100, 0), back]))
+  expect tab.has_text(css(".all-clear"), "no closer to the Sun than 40.0°.")
+}
+
+test "a fault that only wastes time is still listed, in place of the all-clear" {
+  tab = open_plan(plan_of([downlink(1, 2000, 3000)]))
+  expect tab.texts(css(".findings strong")) == ["Earth behind the Moon for 861 s"]
+  expect tab.count(css(".all-clear, .findings .serious")) == 0
 }

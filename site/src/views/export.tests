@@ -1,4 +1,5 @@
 import test_tabs { css, open_tab }
+import ../rules/clip { Clip, Detour }
 import ../rules/helpers { downlink, imaging, plain, plan_of, rolled }
 import ../rules/mission { Mission }
 import ../rules/plan { Plan }
@@ -17,6 +18,20 @@ test "a faulty plan is exported with a warning, and its faults are in the file" 
   [steps, seconds] = tab.downloads() else panic("two files were asked for")
   expect steps.text().contains("12900,13537,Turn to Clavius,16.1,0,Sun in the camera for 339 s,")
   expect seconds.text().contains("\n13250,16.229,true,false,")
+}
+
+test "the preview has each row's own seconds of Sun and contact" {
+  through = Clip { ..rolled(2, 500, 2200, 170), detour: Detour { sun_angle: 0, bearing: 0 } }
+  tab = open_plan(plan_of([rolled(1, 0, 100, 0), through]))
+  tab.click("Export")
+  expect tab.texts(css("dialog tbody tr")) == [
+    "Downlink to Earth 0:00:00 0:01:40 90.0 100",
+    "Turn to detour 0:01:40 0:03:10 0.0 0 Sun in the camera for 30 s",
+    "Turn to Earth 0:03:10 0:04:30 0.0 0 Sun in the camera for 30 s",
+    "Hold 0:04:30 0:08:20 80.0 0",
+    "Downlink to Earth 0:08:20 0:36:40 80.0 1639 Earth behind the Moon for 61 s",
+    "Hold 0:36:40 1:57:47 80.0 0",
+  ]
 }
 
 test "a mended plan is exported with its detour" {

@@ -1,5 +1,7 @@
 import test_tabs { BrowserTab, css, open_tab }
-import ./page_helpers { middle, points }
+import ../rules/helpers { plain, plan_of, rolled }
+import ../rules/mission { Mission }
+import ./page_helpers { middle, open_plan, points }
 
 with test_tabs
 
@@ -59,4 +61,21 @@ test "night falls on the side away from the Sun, which is to the right" {
   // An arc's radii are written as a pair too, which would be a point off the disc.
   night = points(open_tab("/"), ".night").filter(point => point.length() < 150.0)
   expect middle(night).x < 0.0
+}
+
+test "the craft is drawn turning at its limit, and doesn't hurry for a short gap" {
+  set_time_limit(120s)
+
+  // From 100 s the camera rolls from the north toward the west, at 1° a second until 220 s. The
+  // orbit is high, so that the ground doesn't cut into the cone.
+  clips = [rolled(1, 0, 100, 0), rolled(2, 150, 600, -120)]
+  tab = open_plan(plan_of(clips, Mission { ..plain, altitude: 1000 }))
+  for (second, degrees) in [(100, 0.0), (130, 30.0), (150, 50.0), (210, 110.0), (230, 120.0)] {
+    tab.type("Time", "{second}")
+    offset = middle(points(tab, ".keep-out .mouth")) - points(tab, ".sunbeam")[0]
+
+    // The cone's axis is 58.5 × cos 30° long, and it's seen from 14° north and 36° east.
+    (west, north) = (degrees.to_radians().sin() * 50.66, degrees.to_radians().cos() * 50.66)
+    expect (offset - Point { x: -0.809 * west, y: -0.1422 * west - 0.9703 * north }).length() < 0.2
+  }
 }

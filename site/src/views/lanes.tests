@@ -1,6 +1,7 @@
 // The sample's times here were worked out separately, with rotation matrices.
 import test_tabs { BrowserTab, css, open_tab }
-import ../rules/helpers { plain, plan_of }
+import ../rules/clip { Clip, Detour }
+import ../rules/helpers { plain, plan_of, rolled }
 import ../rules/mission { Mission }
 import ./page_helpers
 
@@ -35,6 +36,7 @@ test "clips, turns and bands are drawn over their own seconds" {
   expect_drawn(tab, ".blackout", [(3517.0, 6121.0), (13_013.0, 15_617.0)])
   expect_drawn(tab, ".contact", [(2744.0, 3517.0), (11_500.0, 12_900.0)])
   expect_drawn(tab, ".sun-lane .glare", [(13_086.0, 13_425.0)])
+  expect_drawn(tab, ".pointing-lane .glare", [(13_086.0, 13_425.0)])
   expect tab.texts(css(".missing")) == ["244 s missing"]
 }
 
@@ -57,4 +59,13 @@ test "the Moon's shadow is marked opposite the Sun" {
   // The shadow lasts from 3906.5 s to 6694.7 s, and a second that starts in it is marked.
   tab = page_helpers.open_plan(plan_of([], Mission { ..plain, inclination: 0 }))
   expect tab.attribute(css(".shadow"), "data-tip") == "Moon's shadow, 1:05:07 – 1:51:35"
+}
+
+test "the graphs show a turn that's over within one of their columns" {
+  // The column from 100 s to 111 s has the whole turn, which goes 6° toward the Sun and back.
+  back = Clip { ..rolled(2, 500, 600, 0), detour: Detour { sun_angle: 84, bearing: 0 } }
+  mission = Mission { ..plain, turn_rate: 3 }
+  tab = page_helpers.open_plan(plan_of([rolled(1, 0, 103, 0), back], mission))
+  expect graph_of(tab, ".sun-lane").filter(((_, y)) => y != 90.0) == [(105.0, 180.0 - 84.0)]
+  expect graph_of(tab, ".rate-lane").filter(((_, y)) => y != 100.0) == [(105.0, 0.0)]
 }

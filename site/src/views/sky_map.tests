@@ -42,3 +42,19 @@ test "as contact is lost, the antenna is on Earth and Earth is on the Moon's edg
 
   expect points(tab, ".sky .moon").any(point => (point.x - 55.0).hypot(point.y) < 2.0)
 }
+
+test "the readouts change at the very second that a turn starts or ends, or Earth sets" {
+  // One turn ends at 2744 s and another starts at 12,900 s. Earth sets between 3517 s and 3518 s.
+  tab = open_tab("/")
+  for (second, rate, earth) in [
+    (2744, "0.00°/s", "In contact"),
+    (3516, "0.00°/s", "In contact"),
+    (3517, "0.00°/s", "In view"),
+    (3518, "0.00°/s", "Hidden"),
+    (12_899, "0.00°/s", "In contact"),
+    (12_900, "0.20°/s", "In view"),
+  ] {
+    tab.type("Time", "{second}")
+    expect tab.texts(css(".readouts dd"))[1..] == [rate, earth]
+  }
+}

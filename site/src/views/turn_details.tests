@@ -1,5 +1,7 @@
 import test_tabs { css, open_tab }
-import ./page_helpers { block, enter, points, saved_plan }
+import ../rules/clock
+import ../rules/helpers { plan_of, rolled }
+import ./page_helpers { block, enter, open_plan, points, saved_plan }
 
 with test_tabs
 
@@ -42,4 +44,34 @@ test "the sky map changes nothing unless a turn is selected" {
   tab = open_tab("/")
   tab.click(css(".sky svg"))
   expect tab.is_disabled("Undo")
+}
+
+test "missing seconds show everywhere, whether there's one or more than the clip has" {
+  set_time_limit(120s)
+
+  // The turn starts at 100 s and needs 120 s. The second one is given up when its clip ends.
+  for (clip, missing, flown) in [
+    (rolled(2, 219, 600, -120), 1, "0:01:40 – 0:03:40"),
+    (rolled(2, 110, 140, -120), 110, "0:01:40 – 0:02:20"),
+  ] {
+    tab = open_plan(plan_of([rolled(1, 0, 100, 0), clip]))
+    finding = "Gap too short by {missing} s"
+    expect tab.texts(css(".missing")) == ["{missing} s missing"]
+    expect tab.texts(css(".totals .bad")) == ["{missing} s"]
+    expect tab.texts(css(".findings .serious strong")) == [finding]
+    tab.press_in("Turn to Earth, {flown}", "enter")
+    expect tab.texts(css(".figures div"))[2] == "Missing {missing} s"
+    expect tab.texts(css(".findings strong")) == [finding]
+    tab.press_in(block("Earth, {clock.show(clip.start)}"), "enter")
+    expect tab.is_visible("Length (s)") and tab.texts(css(".findings strong")) == [finding]
+    tab.press_in(block("Earth, 0:00:00"), "enter")
+    expect tab.count(css(".findings strong")) == 0
+  }
+}
+
+test "a gap that's just long enough misses nothing" {
+  tab = open_plan(plan_of([rolled(1, 0, 100, 0), rolled(2, 220, 600, -120)]))
+  expect tab.count(css(".missing, .totals .bad, .findings li")) == 0
+  tab.press_in(block("Turn to Earth"), "enter")
+  expect tab.texts(css(".figures div"))[..3] == ["Needs 120 s", "Gap 120 s", "Spare 0 s"]
 }

@@ -136,6 +136,7 @@ pub fn Flight.new(plan: Plan) -> Flight {
   flight
 }
 
+// A turn is timed from the attitude that the craft really has when it starts.
 pub spec fn Flight.has_planned(self, turn: Turn) -> Bool {
   turn.start < @track.attitudes.size
     and identical(turn.from, @track.attitudes[turn.start])

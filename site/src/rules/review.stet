@@ -41,7 +41,7 @@ pub fn Review.new(flight: Flight) -> Review {
     every second in span.start..=span.end { not flight.world.is_earth_hidden(second) }
   }
 
-  // Every other second of a downlink is contact, once the craft has arrived, and nothing else is.
+  // A second is contact just when a downlink has arrived, and Earth is in view at both its ends.
   claim every second in 0..flight.seconds() {
     spans.covers(result.contacts, second)
       == (contact.is_aimed_at_earth(flight, second)
@@ -56,7 +56,7 @@ pub fn Review.new(flight: Flight) -> Review {
     }
   }
 
-  // So the page's totals count each of those seconds once, and no others.
+  // These spans are in order and on the timeline, so the page's totals count each second once.
   claim spans.are_runs(result.glare, flight.seconds())
   claim spans.are_runs(result.contacts, flight.seconds())
 

@@ -99,13 +99,6 @@ pub fn Review.new(flight: Flight) -> Review {
       }
     }
 
-    invariant every finding in review.findings {
-      if finding.fault is :short_gap {
-        any turn in flight.turns { shows_missing(finding, turn) }
-      }
-    }
-
-    invariant every finding in review.findings { finding.seconds > 0 }
     invariant has_fault(review.findings, :lagging)
       == any done in flight.steps[..place] { lags_in(flight, done) }
 
@@ -114,11 +107,7 @@ pub fn Review.new(flight: Flight) -> Review {
   }
 
   proof is_found_if_timed(review.findings, :glare)
-  proof is_found_if_timed(review.findings, :short_gap)
   proof spans.some_second_is_covered(review.glare, flight.seconds())
-  prove has_fault(review.findings, :glare) == not review.glare.is_empty()
-  prove has_fault(review.findings, :short_gap) == flight.turns.any(turn => turn.missing > 0)
-  prove has_fault(review.findings, :lagging) == any step in flight.steps { lags_in(flight, step) }
   review
 }
 

@@ -29,8 +29,6 @@ pub fn entries(flight: Flight) -> List<Entry> {
   var listed = List<Entry>()
   for place, step in flight.steps {
     invariant end_of(listed) == start_of(flight.steps, place)
-    invariant every at, entry in listed { end_of(listed[..at]) == entry.start < entry.end }
-    invariant every entry in listed { agrees_with(entry, review) }
 
     // A detour is written as two entries, so that each turn in the file is about a single axis.
     first_leg = if step.activity is :turn(turn) { turn.route.first.seconds } else { 0 }

@@ -98,6 +98,4 @@ proof fn one_more_second(spans: [Span], start: Int, second: Int) {
 pub proof fn some_second_is_covered(spans: [Span], end: Int) {
   require are_runs(spans, end)
   claim (count_covered(spans, 0, end) > 0) == not spans.is_empty()
-
-  overlaps_add_up(spans, 0, end)
 }

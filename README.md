@@ -27,33 +27,57 @@ The page opens on a sample with three faults. Each has a button under **Checks**
 
 ## The rules, and how they're checked
 
+The proofs stop at the trigonometry, and at the values that are handed to the page or written to a
+file. They say nothing of a call that panics or never ends. rules/promises.stet follows the main
+ones from a plan to its verdict.
+
 **A turn is never drawn faster than the craft's limit.** The pictures, the checks and the exports
 all read one list of attitudes, with one for each second.
-- *Checked on every call:* each second's rotation is measured before it's added to that list, and
-  the code panics if it's over the limit by more than a millionth of a degree.
-- *Proved:* nothing gets into the list without that check, and the limit is the mission's. An angle
-  is given the fewest whole seconds that the limit allows.
-- *Only tested:* that rotations are measured correctly, and that the check never trips.
+- *Checked on every call:* each second's whole rotation is measured before it's added to that list,
+  and the code panics if it's over the limit by more than a millionth of a degree.
+- *Proved:* nothing gets into the list without that check, and the limit is the mission's. The
+  claim has its own copy of the formula and of the millionth, so the check can't drift from them.
+  Each leg of a turn is given the fewest whole seconds that the limit allows for its rotation.
+- *Only tested:* that the formula is right, that the check never trips, and that the craft is drawn
+  from the list.
 
 **A gap that's too short shows the missing seconds.** The turn runs on into the next clip.
-- *Proved:* the gap would be long enough with the missing seconds added, and not with any fewer.
-  There's a turn for each clip but the first.
-- *Only tested:* the angle that a turn has to cover, and that it ends on target.
+- *Proved:* there's a turn for each clip but the first. It starts as the clip before it ends, from
+  wherever the craft then is. The gap would be long enough with the missing seconds added, and not
+  with any fewer. Each short gap has a finding with those seconds, no other gap has one, and the
+  Missing total is their sum.
+- *Only tested:* the attitude that a clip or a detour asks for, that a turn ends on target, and
+  that the timeline, the panels and the sequence show the missing seconds.
 
 **Sun checks cover each second of the turns as well as the clips.**
 - *Proved:* the list has every second of the timeline. A second is flagged exactly when the camera
-  is inside the keep-out at its start or its end, apart from time in a shadow that you've chosen to trust.
+  is inside the keep-out at its start or its end, apart from time in a shadow that you've chosen to
+  trust. The Sun total and the findings each add up to the flagged seconds.
 - *Only tested:* working out the angle to the Sun, and the Moon's shadow.
 
 **Time with Earth behind the Moon never counts as contact.**
-- *Proved:* a second of a downlink counts exactly when Earth isn't hidden at its start or its end.
-- *Only tested:* working out when Earth is hidden, and which seconds have the antenna on it.
+- *Proved:* a second is contact exactly when it's in a downlink, after that clip's missing seconds,
+  and Earth isn't hidden at its start or its end. None is in a turn, and the Contact total counts
+  each once.
+- *Only tested:* working out when Earth is hidden, and that the antenna is really on it.
+
+**Export warns of a plan that can't be flown, and its files agree with the checks.**
+- *Proved:* the verdict is a warning exactly when a second has Sun in the camera, a gap is too
+  short, or the camera is off a crater that's in view as a second of its pointing begins.
+- *Proved:* the file of every second has a row for each, with its own Sun angle and flags. The
+  sequence's rows cover each second once. Each has its own seconds of contact, and lists its own
+  seconds of Sun if it has any.
+- *Only tested:* that the dialog shows the verdict, writing the rows as CSV, and the choice of the
+  quaternions' signs. In the sequence, so are the steps' names, the closest angle, the other
+  findings, and that a clear row lists no Sun.
 
 It's also proved that clips never overlap, that a clip is refused only if it would, and that placing
 or deleting one never loses another.
 
-What the page draws, its totals and findings, dragging, the detour search, the remedies and the
-exported files are only tested.
+What the page draws, the Imaging total, the findings that only waste time, dragging, the detour
+search and the remedies are only tested. The tests export generated plans, and judge the files by
+rules/reference.tests, which works out the rotations, the Sun's angle and what the Moon hides by
+other formulas.
 
 ## What was decided
 
@@ -70,7 +94,14 @@ The brief leaves these open.
 - Only downlink clips count as contact. A crater counts as imaged while it's sunlit, in view and
   tracked.
 - A turn has at most one detour, which stays with the clip that it leads to.
-- A plan with faults can be exported, with a warning, and the sequence lists them.
+- A plan with faults can be exported, and the sequence lists them. Sun in the camera, a short gap
+  and a pass that's too fast bring a warning. The others only waste time, and don't.
+- A detour is two rows of the sequence, and each lists its own seconds of Sun. A short gap is listed
+  once, on the row where the gap ends.
+- In the file of every second, a row's flags are for the second that starts there. None starts at
+  the last row, so it never has contact, and its Sun flag is for that instant alone.
+- Both files keep the quaternions' signs steady. Interpolate a turn's two ends as they're written,
+  since for a half turn only their signs say which way round was checked.
 - The timeline stretches to its last clip, so shortening the mission hides nothing.
 - The craft isn't to scale, and of its cones only the keep-out has a real angle. The Moon's seas and
   small craters are scenery.

@@ -57,6 +57,7 @@ fn verdict_on(plan: Plan, finding: Str) -> List<Text> {
 }
 
 test "Sun in the camera, a short gap and a pass that's too fast each bring the warning alone" {
+  set_time_limit(120s)
   slow = Mission { ..plain, turn_rate: 0.5 }
   for (plan, finding) in [
     (plan_of([rolled(1, 0, 100, 0), rolled(2, 500, 600, 170)]), "Sun in the camera for 60 s"),
@@ -69,6 +70,7 @@ test "Sun in the camera, a short gap and a pass that's too fast each bring the w
 }
 
 test "a fault that only wastes time is listed, and brings no warning" {
+  set_time_limit(120s)
   for (clip, finding) in [
     (downlink(1, 2000, 3000), "Earth behind the Moon for 861 s"),
     (imaging(1, :plato, 4000, 4100), "Below the horizon for 100 s"),

@@ -34,3 +34,19 @@ test "a camera that's exactly on the edge of the keep-out is safe, however its a
   mission = Mission { ..plain, keep_out }
   expect glare(Flight(plan_of([rolled(1, 0, 9, 90 - keep_out)], mission))).is_empty()
 }
+
+test "a graze that begins and ends between two whole seconds is caught" {
+  // The camera passes 4.89° from the Sun at 133.3 s. At 133 s and at 134 s, it's over 5° away.
+  mission = Mission { ..plain, turn_rate: 3, keep_out: 5, sun_latitude: -12, sun_longitude: 85 }
+  flight = Flight(plan_of([rolled(1, 0, 100, 2), rolled(2, 500, 600, 170)], mission))
+  expect not is_blinded(flight, 133) and not is_blinded(flight, 134)
+  expect glare(flight) == [Span { start: 133, end: 134 }]
+  expect show_angle(closest_angle(flight, flight.turns[0].span())) == "4.8"
+}
+
+test "a shadow that ends partway through a second doesn't shield the rest of it" {
+  // The shadow ends at 6694.7 s, when the camera is 29.1° from the Sun and leaving at 3° a second.
+  mission = Mission { ..plain, inclination: 0, turn_rate: 3, trusts_shadow: true }
+  clips = [rolled(1, 0, 4000, 0), rolled(2, 4100, 6685, 90), rolled(3, 6800, 6900, 0)]
+  expect glare(Flight(plan_of(clips, mission))) == [Span { start: 6694, end: 6695 }]
+}

@@ -31,6 +31,46 @@ pub fn Axes.degrees_from_sun(self, mission: Mission) -> F64 {
   degrees_apart(@camera, overhead(mission.sun_latitude, mission.sun_longitude))
 }
 
+// How near the camera comes to the Sun at any instant of a path, which turns the short way from each
+// attitude to the next. If that's over `ceiling`, this gives `ceiling`.
+pub fn closest_on_path(path: [Attitude], mission: Mission, ceiling: F64 = 180.0) -> F64 {
+  axes = path.map(attitude => Axes(attitude))
+  angles = axes.map(it => it.degrees_from_sun(mission))
+  var closest = ceiling
+  for angle in angles { closest = min(closest, angle) }
+  for to in 1..path.size {
+    // The camera can't get nearer by more than the craft turns.
+    if angles[to] - axes[to - 1].degrees_to(axes[to]) < closest - 1e-9 {
+      closest = min(closest, search_arc(path[to - 1], path[to], mission))
+    }
+  }
+
+  closest
+}
+
+// A short arc has at most one dip, which this closes in on by thirds.
+fn search_arc(from: Attitude, to: Attitude, mission: Mission) -> F64 {
+  var low = 0.0, high = 1.0
+  while high - low > 1e-9 {
+    (early, late) = (low + (high - low) / 3.0, high - (high - low) / 3.0)
+    is_nearer_early = blend(from, to, early).degrees_from_sun(mission)
+      < blend(from, to, late).degrees_from_sun(mission)
+    if is_nearer_early { high = late } else { low = early }
+  }
+
+  blend(from, to, low).degrees_from_sun(mission)
+}
+
+// The attitude that's some share of the way from one to another, though not at an even pace.
+fn blend(a: Attitude, b: Attitude, share: F64) -> Axes {
+  of_a = 1.0 - share
+  of_b = if a.w * b.w + a.x * b.x + a.y * b.y + a.z * b.z < 0.0 { -share } else { share }
+  (w, x) = (a.w * of_a + b.w * of_b, a.x * of_a + b.x * of_b)
+  (y, z) = (a.y * of_a + b.y * of_b, a.z * of_a + b.z * of_b)
+  size = w.hypot(x).hypot(y.hypot(z))
+  Axes(Attitude { w: w / size, x: x / size, y: y / size, z: z / size })
+}
+
 pub fn Axes.degrees_from_earth(self, mission: Mission) -> F64 {
   degrees_apart(@antenna, overhead(mission.earth_latitude, mission.earth_longitude))
 }

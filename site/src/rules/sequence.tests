@@ -2,7 +2,7 @@ import ./clip { Clip, Detour }
 import ./helpers { Sketch, plain, plan_of, rolled, sketched }
 import ./mission { Mission }
 import ./plan { Plan }
-import ./reference { Axes, is_earth_behind_moon, is_sun_behind_moon }
+import ./reference { Axes, closest_on_path, is_earth_behind_moon, is_sun_behind_moon }
 
 fn detoured() -> Flight {
   late = Clip { ..rolled(2, 300, 2200, 160), detour: Detour { sun_angle: 180, bearing: 0 } }
@@ -79,8 +79,8 @@ fn expect_true_steps(plan: Plan) {
   for row in rows {
     (start, end) = (reached, row[1].to_int() else panic("a row has an end"))
     expect row[0] == "{start}" and start < end
-    closest = seconds[start..=end].map(it => number(it[1])).sorted()[0]
-    expect closest - 0.1005 <= number(row[3]) <= closest + 0.0005
+    closest = closest_on_path(seconds[start..=end].map(it => read_attitude(it[4..])), plan.mission)
+    expect closest - 0.1 - file_rounding <= number(row[3]) <= closest + file_rounding
     expect row[4] == "{seconds[start..end].count(it => it[3] == "true")}"
     expect listed(row[5], "Sun in the camera for")
       == seconds[start..end].count(it => it[2] == "true")
@@ -98,19 +98,21 @@ fn expect_true_steps(plan: Plan) {
 fn expect_true_attitudes(plan: Plan) {
   (mission, rows, last) = (plan.mission, attitude_rows(plan), plan.seconds())
   expect rows.size == last + 1
-  axes = rows.map(row => Axes(read_attitude(row[4..])))
-  blinded = List.filled_by(rows.size, second => {
-    axes[second].degrees_from_sun(mission) < F64(mission.keep_out) - file_rounding
-      and not (mission.trusts_shadow and is_sun_behind_moon(mission, second))
-  })
-
+  path = rows.map(row => read_attitude(row[4..]))
+  axes = path.map(attitude => Axes(attitude))
+  edge = F64(mission.keep_out) - file_rounding
   limit = F64(mission.turn_rate.units) / 100.0 + 1e-6
   aimed = aimed_at_earth(plan)
   for second, row in rows {
     next = min(second + 1, last)
     expect row[0] == "{second}"
     expect (number(row[1]) - axes[second].degrees_from_sun(mission)).abs() <= 0.0005 + file_rounding
-    expect row[2] == "{blinded[second] or blinded[next]}"
+    is_shielded = mission.trusts_shadow
+      and is_sun_behind_moon(mission, second)
+      and is_sun_behind_moon(mission, next)
+    is_inside = axes[second].degrees_from_sun(mission) < edge
+      or closest_on_path(path[second..=next], mission, ceiling: edge) < edge
+    expect row[2] == "{is_inside and not is_shielded}"
     expect axes[second].degrees_to(axes[next]) <= limit + 2.0 * file_rounding
 
     is_hidden = is_earth_behind_moon(mission, second) or is_earth_behind_moon(mission, next)

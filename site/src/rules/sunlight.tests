@@ -1,5 +1,6 @@
-import ./helpers { plain, plan_of, rolled }
+import ./helpers { Sketch, plain, plan_of, rolled, sketched }
 import ./mission { Mission }
+import ./reference { closest_on_path }
 
 test "a turn between two safe clips is caught as it sweeps past the Sun" {
   // At 0.7° a second, the camera is within 30° of the Sun from 85.7 s to 171.4 s into the turn.
@@ -49,4 +50,27 @@ test "a shadow that ends partway through a second doesn't shield the rest of it"
   mission = Mission { ..plain, inclination: 0, turn_rate: 3, trusts_shadow: true }
   clips = [rolled(1, 0, 4000, 0), rolled(2, 4100, 6685, 90), rolled(3, 6800, 6900, 0)]
   expect glare(Flight(plan_of(clips, mission))) == [Span { start: 6694, end: 6695 }]
+}
+
+test "a step's closest angle is the least at any instant" (
+  mission: Mission,
+  sketches: List<Sketch>,
+) {
+  set_time_limit(120s)
+  flight = Flight(sketched(mission, sketches))
+  for step in flight.steps {
+    path = flight.track.attitudes[step.span.start..=step.span.end]
+    expect (closest_angle(flight, step.span) - closest_on_path(path, mission)).abs() < 1e-7
+  }
+}
+
+test "a turn is flagged just when it cuts the keep-out, however its seconds fall" {
+  set_time_limit(120s)
+
+  // A downlink's camera goes round a great circle as it rolls, and these Suns are about 5° off it.
+  (sun_latitude, sun_longitude) = (each(-20, -12, -5, 0, 7, 16, 34), each(84, 85))
+  mission = Mission { ..plain, turn_rate: 3, keep_out: 5, sun_latitude, sun_longitude }
+  off_circle = F64(sun_latitude).to_radians().cos() * F64(sun_longitude).to_radians().cos()
+  flight = Flight(plan_of([rolled(1, 0, 100, each(0..3)), rolled(2, 500, 600, 170)], mission))
+  expect glare(flight).is_empty() == (off_circle.asin().to_degrees() > 5.0 - 1e-9)
 }

@@ -50,10 +50,12 @@ all read one list of attitudes, with one for each second.
   that the timeline, the panels and the sequence show the missing seconds.
 
 **Sun checks cover each second of the turns as well as the clips.**
-- *Proved:* the list has every second of the timeline. A second is flagged exactly when the camera
-  is inside the keep-out at its start or its end, apart from time in a shadow that you've chosen to
-  trust. The Sun total and the findings each add up to the flagged seconds.
-- *Only tested:* working out the angle to the Sun, and the Moon's shadow.
+- *Proved:* the list has every second of the timeline. A second is flagged exactly when the camera's
+  closest angle in it is inside the keep-out, unless it begins and ends in a shadow that you've
+  chosen to trust. One that begins or ends with the Sun in the camera is always flagged. The Sun
+  total and the findings each add up to the flagged seconds.
+- *Only tested:* working out the angle to the Sun, finding its dip between two whole seconds, and
+  the Moon's shadow.
 
 **Time with Earth behind the Moon never counts as contact.**
 - *Proved:* a second is contact exactly when it's in a downlink, after that clip's missing seconds,
@@ -86,7 +88,8 @@ The brief leaves these open.
 - The keep-out applies even in the Moon's shadow, which is the safer reading. A switch under Mission
   lifts it there.
 - The Moon is a ball that doesn't spin, so every lap has the same passes. The craft reaches its rate
-  at once. Nothing is checked between one whole second and the next.
+  at once, and turns about one axis from each whole second to the next. The Sun check covers that
+  sweep. The pictures show only whole seconds, so a briefer graze is red only on the timeline.
 - The antenna is at right angles to the camera, and roll counts toward the rate limit. The limit
   holds inside clips too, so a low pass can be too fast to track.
 - The craft starts ready for its first clip. It turns as soon as a clip ends, and then waits. A turn

@@ -32,9 +32,8 @@ pub fn Attitude.facing(antenna: Vector, camera: Vector) -> Attitude {
 
 // Where a vector that's fixed to the craft points.
 pub fn Attitude.rotate(self, vector: Vector) -> Vector {
-  axis = Vector { x: @x, y: @y, z: @z }
-  twist = axis.cross(vector) * 2.0
-  vector + twist * @w + axis.cross(twist)
+  twist = @axis().cross(vector) * 2.0
+  vector + twist * @w + @axis().cross(twist)
 }
 
 pub fn Attitude.camera(self) -> Vector { @rotate(camera_axis) }
@@ -73,6 +72,19 @@ pub fn Attitude.toward(self, goal: Attitude, degrees: F64) -> Attitude {
   (self * own_weight + goal.on_side_of(self) * goal_weight).unit()
 }
 
+// On the shortest way to `goal`, the attitude in which the camera passes nearest to a direction.
+// Returns none if it's nearest at one of the ends.
+pub fn Attitude.nearest_pass(self, goal: Attitude, direction: Vector) -> Attitude? {
+  near = goal.on_side_of(self)
+  pivot = near.axis() * @w - @axis() * near.w + @axis().cross(near.axis())
+
+  // The camera goes round the pivot, and has to begin by closing in and end by drawing away.
+  closing = pivot.cross(@camera()).dot(direction)
+  if closing <= 0.0 or pivot.cross(goal.camera()).dot(direction) >= 0.0 { return none }
+  aligned = @camera().dot(direction) - @camera().dot(pivot.unit()) * direction.dot(pivot.unit())
+  @toward(goal, (closing / pivot.length()).atan2(aligned).to_degrees())
+}
+
 // The nearest attitude that has the camera along a unit vector.
 pub fn Attitude.with_camera(self, camera: Vector) -> Attitude {
   between = @camera() + camera
@@ -92,5 +104,6 @@ fn Attitude.dot(self, other: Attitude) -> F64 {
   @w * other.w + @x * other.x + @y * other.y + @z * other.z
 }
 
+fn Attitude.axis(self) -> Vector { Vector { x: @x, y: @y, z: @z } }
 fn Attitude.length(self) -> F64 { @dot(self).sqrt() }
 fn Attitude.unit(self) -> Attitude { self * (1.0 / @length()) }

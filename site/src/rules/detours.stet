@@ -53,5 +53,10 @@ fn looks_clear(world: World, from: Attitude, route: Route, least_angle: F64) -> 
 fn stays_clear(world: World, turn: Turn, least_angle: F64) -> Bool {
   var track = Track(turn.from, world.limit())
   fly_turn(edit track, turn, turn.needed())
-  track.attitudes.all(attitude => world.sun_angle(attitude) >= least_angle)
+  for second in 0..track.seconds() {
+    (from, to) = (track.attitudes[second], track.attitudes[second + 1])
+    if world.closest_to_sun(from, to) < least_angle { return false }
+  }
+
+  true
 }

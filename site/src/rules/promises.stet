@@ -16,6 +16,19 @@ pub proof fn no_warning_means_no_sun(plan: Plan, second: Int) {
   }
 }
 
+// That goes for the sweep from each whole second to the next too.
+pub proof fn no_warning_means_no_graze(plan: Plan, second: Int) {
+  claim if Flight(plan) returns flight and Review(flight) returns review {
+    if not review.has_serious_fault() and 0 <= second < flight.seconds() {
+      flight.world.closest_to_sun(flight.attitude(second), flight.attitude(second + 1))
+          >= F64(plan.mission.keep_out)
+        or (plan.mission.trusts_shadow
+          and flight.world.is_in_shadow(second)
+          and flight.world.is_in_shadow(second + 1))
+    }
+  }
+}
+
 // In such a plan, each turn also fits between its two clips.
 pub proof fn no_warning_means_turns_fit(plan: Plan) {
   spec clips = plan.schedule.clips

@@ -31,8 +31,8 @@ pub fn Axes.degrees_from_sun(self, mission: Mission) -> F64 {
   degrees_apart(@camera, overhead(mission.sun_latitude, mission.sun_longitude))
 }
 
-// How near the camera comes to the Sun at any instant of a path, which turns the short way from each
-// attitude to the next. If that's over `ceiling`, this gives `ceiling`.
+// How near the camera comes to the Sun at any instant of a path, which turns the short way from
+// each attitude to the next. If that's over `ceiling`, this gives `ceiling`.
 pub fn closest_on_path(path: [Attitude], mission: Mission, ceiling: F64 = 180.0) -> F64 {
   axes = path.map(attitude => Axes(attitude))
   angles = axes.map(it => it.degrees_from_sun(mission))

@@ -33,8 +33,7 @@ pub data Review {
 pub fn Review.new(flight: Flight) -> Review {
   // The rules are stated again here, since these spans are what the page shows and exports.
   claim every second in 0..flight.seconds() {
-    spans.covers(result.glare, second)
-      == (sunlight.is_blinded(flight, second) or sunlight.is_blinded(flight, second + 1))
+    spans.covers(result.glare, second) == sunlight.is_exposed(flight, second)
   }
 
   claim every span in result.contacts {

@@ -110,8 +110,11 @@ fn readings(flight: Flight) -> List<Reading> {
 
   claim every second, reading in result {
     reading.is_sun_in_camera
-      == (sunlight.is_blinded(flight, second)
-        or (second < flight.seconds() and sunlight.is_blinded(flight, second + 1)))
+      == if second < flight.seconds() {
+        sunlight.is_exposed(flight, second)
+      } else {
+        sunlight.is_blinded(flight, second)
+      }
   }
 
   claim every second, reading in result {

@@ -53,6 +53,12 @@ pub fn World.sun_angle(self, attitude: Attitude) -> F64 {
   (attitude.camera().degrees_to(@sun.up) * 1e9).round() / 1e9
 }
 
+// The least angle from the Sun at any instant, as the craft turns from one attitude to another.
+pub fn World.closest_to_sun(self, from: Attitude, to: Attitude) -> F64 {
+  at_ends = min(@sun_angle(from), @sun_angle(to))
+  min(at_ends, @sun_angle(from.nearest_pass(to, @sun.up) else return at_ends))
+}
+
 pub fn World.is_earth_hidden(self, second: Int) -> Bool {
   moon.hides(@orbit.position(second), @earth.up)
 }

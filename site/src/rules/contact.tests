@@ -1,5 +1,6 @@
 import ./clip { Clip }
-import ./helpers { downlink, imaging, plan_of, rolled }
+import ./helpers { downlink, imaging, plain, plan_of, rolled }
+import ./mission { Mission }
 
 fn contacts_of(clips: [Clip]) -> List<Span> {
   flight = Flight(plan_of(clips))
@@ -19,4 +20,19 @@ test "a downlink that's wholly behind the Moon counts for nothing" {
 test "missing seconds, holds and crater clips aren't contact" {
   clips = [rolled(1, 50, 100, 0), rolled(2, 150, 600, -120), imaging(3, :plato, 900, 1100)]
   expect contacts_of(clips) == [Span { start: 50, end: 100 }, Span { start: 220, end: 600 }]
+}
+
+test "a second in which Earth dips behind the Moon and comes out again isn't contact" {
+  // Earth is hidden from 4041.17 s to 4041.78 s.
+  mission = Mission {
+    ..plain,
+    altitude: 868,
+    inclination: 75,
+    node_longitude: 64,
+    earth_latitude: -26,
+  }
+
+  flight = Flight(plan_of([downlink(1, 4000, 4100)], mission))
+  expect contacts(flight, downlinks(flight))
+    == [Span { start: 4000, end: 4041 }, Span { start: 4042, end: 4100 }]
 }

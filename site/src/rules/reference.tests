@@ -3,6 +3,7 @@
 import math { tau }
 import ./attitude { Attitude }
 import ./mission { Mission }
+import ./moon { Crater }
 
 type Triple = (F64, F64, F64)
 
@@ -41,24 +42,23 @@ pub fn closest_on_path(path: [Attitude], mission: Mission, ceiling: F64 = 180.0)
   for to in 1..path.size {
     // The camera can't get nearer by more than the craft turns.
     if angles[to] - axes[to - 1].degrees_to(axes[to]) < closest - 1e-9 {
-      closest = min(closest, search_arc(path[to - 1], path[to], mission))
+      dip = lowest(share => blend(path[to - 1], path[to], share).degrees_from_sun(mission))
+      closest = min(closest, dip)
     }
   }
 
   closest
 }
 
-// A short arc has at most one dip, which this closes in on by thirds.
-fn search_arc(from: Attitude, to: Attitude, mission: Mission) -> F64 {
+// The least value from 0 to 1 of something that has at most one dip, closed in on by thirds.
+fn lowest(value_at: fn(F64) -> F64) -> F64 {
   var low = 0.0, high = 1.0
   while high - low > 1e-9 {
     (early, late) = (low + (high - low) / 3.0, high - (high - low) / 3.0)
-    is_nearer_early = blend(from, to, early).degrees_from_sun(mission)
-      < blend(from, to, late).degrees_from_sun(mission)
-    if is_nearer_early { high = late } else { low = early }
+    if value_at(early) < value_at(late) { high = late } else { low = early }
   }
 
-  blend(from, to, low).degrees_from_sun(mission)
+  value_at(low)
 }
 
 // The attitude that's some share of the way from one to another, though not at an even pace.
@@ -75,26 +75,47 @@ pub fn Axes.degrees_from_earth(self, mission: Mission) -> F64 {
   degrees_apart(@antenna, overhead(mission.earth_latitude, mission.earth_longitude))
 }
 
-pub fn is_earth_behind_moon(mission: Mission, second: Int) -> Bool {
-  is_behind_moon(mission, second, overhead(mission.earth_latitude, mission.earth_longitude))
+// Whether the Moon hides Earth at any instant of the second that starts here.
+pub fn is_earth_ever_behind_moon(mission: Mission, second: Int) -> Bool {
+  earth = overhead(mission.earth_latitude, mission.earth_longitude)
+  clearance = degrees_above_limb(mission, F64(second), earth)
+
+  // Even the lowest orbit goes round by less than 0.1° a second.
+  if clearance <= 0.0 or clearance > 0.1 { return clearance <= 0.0 }
+  lowest(share => degrees_above_limb(mission, F64(second) + share, earth)) <= 0.0
 }
 
 pub fn is_sun_behind_moon(mission: Mission, second: Int) -> Bool {
-  is_behind_moon(mission, second, overhead(mission.sun_latitude, mission.sun_longitude))
+  sun = overhead(mission.sun_latitude, mission.sun_longitude)
+  degrees_above_limb(mission, F64(second), sun) <= 0.0
 }
 
-// This goes by how wide the Moon looks from the craft, and the textbook's formula for an orbit.
-fn is_behind_moon(mission: Mission, second: Int, direction: Triple) -> Bool {
+// A crater is in view while it's on the cap of the Moon that the craft can see.
+pub fn is_crater_in_view(mission: Mission, crater: Crater, time: F64) -> Bool {
+  (north, east) = (crater.latitude * tau / 360.0, crater.longitude * tau / 360.0)
+  site = (north.cos() * east.cos(), north.cos() * east.sin(), north.sin())
+  180.0 - degrees_apart(nadir(mission, time), site) < 90.0 - moon_half_width(mission)
+}
+
+// This goes by how wide the Moon looks from the craft.
+fn degrees_above_limb(mission: Mission, time: F64, direction: Triple) -> F64 {
+  degrees_apart(nadir(mission, time), direction) - moon_half_width(mission)
+}
+
+fn moon_half_width(mission: Mission) -> F64 {
+  (1737.4 / (1737.4 + F64(mission.altitude))).asin().to_degrees()
+}
+
+// This is the textbook's formula for an orbit.
+fn nadir(mission: Mission, time: F64) -> Triple {
   radius = 1737.4 + F64(mission.altitude)
-  along = F64(second) * (4902.8 / radius).sqrt() / radius
+  along = time * (4902.8 / radius).sqrt() / radius
   (node, tilt) = (radians(mission.node_longitude), radians(mission.inclination))
-  nadir = (
+  return (
     node.sin() * along.sin() * tilt.cos() - node.cos() * along.cos(),
     -node.cos() * along.sin() * tilt.cos() - node.sin() * along.cos(),
     -along.sin() * tilt.sin(),
   )
-
-  degrees_apart(nadir, direction) <= (1737.4 / radius).asin().to_degrees()
 }
 
 fn overhead(latitude: Int, longitude: Int) -> Triple {

@@ -1,5 +1,6 @@
 import ./helpers { Sketch, downlink, imaging, plain, plan_of, rolled, sketched }
 import ./mission { Mission }
+import ./reference { is_crater_in_view }
 
 fn review_of(clips: [Clip], mission: Mission = plain) -> Review {
   Review(Flight(plan_of(clips, mission)))
@@ -40,6 +41,19 @@ test "a crater counts as imaged only until it sets" {
   review = review_of([imaging(1, :ptolemaeus, 0, 300)], Mission { ..plain, sun_longitude: 0 })
   expect review.imaging_seconds == 191
   expect review.lines() == ["191: Below the horizon for 109 s"]
+}
+
+test "a second is lost if its crater is below the horizon for any of it" (
+  mission: Mission,
+  crater: Crater,
+) {
+  set_time_limit(120s)
+  review = review_of([imaging(1, crater, 0, 6000)], Mission { ..mission, orbits: 1 })
+  lost = List.filled_by(6000, second => {
+    [0.0, 0.5, 1.0].any(share => not is_crater_in_view(mission, crater, F64(second) + share))
+  })
+
+  expect review.seconds_of(:below_horizon) == lost.count(it => it)
 }
 
 test "a crater on the night side isn't imaged" {

@@ -2,7 +2,7 @@ import ./clip { Clip, Detour }
 import ./helpers { Sketch, plain, plan_of, rolled, sketched }
 import ./mission { Mission }
 import ./plan { Plan }
-import ./reference { Axes, closest_on_path, is_earth_behind_moon, is_sun_behind_moon }
+import ./reference { Axes, closest_on_path, is_earth_ever_behind_moon, is_sun_behind_moon }
 
 fn detoured() -> Flight {
   late = Clip { ..rolled(2, 300, 2200, 160), detour: Detour { sun_angle: 180, bearing: 0 } }
@@ -115,7 +115,7 @@ fn expect_true_attitudes(plan: Plan) {
     expect row[2] == "{is_inside and not is_shielded}"
     expect axes[second].degrees_to(axes[next]) <= limit + 2.0 * file_rounding
 
-    is_hidden = is_earth_behind_moon(mission, second) or is_earth_behind_moon(mission, next)
+    is_hidden = is_earth_ever_behind_moon(mission, second)
     expect row[3] == "{aimed.any(it => it.start <= second < it.end) and not is_hidden}"
     if row[3] == "true" {
       expect axes[second].degrees_from_earth(mission) <= 1e-6 + file_rounding
@@ -145,6 +145,21 @@ test "the contact column stops before Earth sets, and starts again after it has 
   changes = List.filled_by(7067, i => i + 1).filter(i => rows[i][3] != rows[i - 1][3])
   expect rows[0][3] == "false" and changes == [50, 100, 220, 2139, 4928, 7067]
   expect_true_attitudes(plan)
+}
+
+test "the contact column leaves out Earth's briefest dips behind the Moon, on every lap" {
+  set_time_limit(120s)
+
+  // Generated orbits almost never graze like these, which hide Earth for under a second each lap.
+  (altitude, inclination, node_longitude, earth_latitude) = each(
+    (166, 24, 5, -89),
+    (226, 16, 31, -74),
+    (166, 1, 5, -66),
+    (292, 70, 65, 43),
+    (163, 20, 50, 54),
+  )
+  mission = Mission { ..plain, altitude, inclination, node_longitude, earth_latitude, orbits: 2 }
+  expect_true_attitudes(plan_of([rolled(1, 0, 14_000, 0)], mission))
 }
 
 test "the last row is flagged if the flight ends with the Sun in the camera" {

@@ -59,9 +59,10 @@ all read one list of attitudes, with one for each second.
 
 **Time with Earth behind the Moon never counts as contact.**
 - *Proved:* a second is contact exactly when it's in a downlink, after that clip's missing seconds,
-  and Earth isn't hidden at its start or its end. None is in a turn, and the Contact total counts
-  each once.
-- *Only tested:* working out when Earth is hidden, and that the antenna is really on it.
+  and Earth isn't found to be hidden during it. None begins or ends with Earth hidden, none is in a
+  turn, and the Contact total counts each once.
+- *Only tested:* working out when Earth is hidden, finding a dip behind the Moon that's over within
+  a second, and that the antenna is really on Earth.
 
 **Export warns of a plan that can't be flown, and its files agree with the checks.**
 - *Proved:* the verdict is a warning exactly when a second has Sun in the camera, a gap is too
@@ -94,8 +95,8 @@ The brief leaves these open.
   holds inside clips too, so a low pass can be too fast to track.
 - The craft starts ready for its first clip. It turns as soon as a clip ends, and then waits. A turn
   that outlasts its clip is given up, and the next starts from wherever the craft has got to.
-- Only downlink clips count as contact. A crater counts as imaged while it's sunlit, in view and
-  tracked.
+- Only downlink clips count as contact. A second counts as imaging if its crater is sunlit, tracked,
+  and in view for all of it.
 - A turn has at most one detour, which stays with the clip that it leads to.
 - A plan with faults can be exported, and the sequence lists them. Sun in the camera, a short gap
   and a pass that's too fast bring a warning. The others only waste time, and don't.

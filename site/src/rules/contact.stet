@@ -1,15 +1,13 @@
 import ./flight { Flight }
 import ./spans { Span }
 
-// The seconds that begin or end with Earth behind the Moon.
+// The seconds that have Earth behind the Moon at any instant.
 pub fn blackouts(flight: Flight) -> List<Span> {
   claim every second in 0..flight.seconds() {
-    spans.covers(result, second)
-      == (flight.world.is_earth_hidden(second) or flight.world.is_earth_hidden(second + 1))
+    spans.covers(result, second) == flight.world.loses_earth_in(second)
   }
 
-  hidden = List.filled_by(flight.seconds() + 1, second => flight.world.is_earth_hidden(second))
-  spans.flagged(List.filled_by(flight.seconds(), second => hidden[second] or hidden[second + 1]))
+  spans.flagged(List.filled_by(flight.seconds(), second => flight.world.loses_earth_in(second)))
 }
 
 pub spec fn is_aimed_at_earth(flight: Flight, second: Int) -> Bool {
@@ -35,9 +33,7 @@ pub fn downlinks(flight: Flight) -> List<Span> {
 pub fn contacts(flight: Flight, aimed: [Span]) -> List<Span> {
   claim every second in 0..flight.seconds() {
     spans.covers(result, second)
-      == (spans.covers(aimed, second)
-        and not flight.world.is_earth_hidden(second)
-        and not flight.world.is_earth_hidden(second + 1))
+      == (spans.covers(aimed, second) and not flight.world.loses_earth_in(second))
   }
 
   claim spans.are_runs(result, flight.seconds())

@@ -12,7 +12,7 @@ const least_length = 180
 // The spans in which the Moon doesn't hide a target.
 pub fn in_view(world: World, target: Target, seconds: Size) -> List<Span> {
   spans.flagged(List.filled_by(seconds, second => match target {
-    :earth => not world.is_earth_hidden(second) and not world.is_earth_hidden(second + 1)
+    :earth => not world.loses_earth_in(second)
     :crater(crater) => world.can_see(crater, second)
   }))
 }

@@ -41,7 +41,7 @@ pub proof fn no_warning_means_turns_fit(plan: Plan) {
 }
 
 // A second is contact just when it's in a downlink, after that clip's missing seconds, and has
-// Earth in view at both its ends.
+// Earth in view for all of it.
 pub proof fn contact_follows_the_plan(plan: Plan, second: Int) {
   claim if Flight(plan) returns flight and Review(flight) returns review {
     is_in_downlink = any place, clip in plan.schedule.clips {
@@ -50,8 +50,6 @@ pub proof fn contact_follows_the_plan(plan: Plan, second: Int) {
     }
 
     spans.covers(review.contacts, second)
-      == (is_in_downlink
-        and not flight.world.is_earth_hidden(second)
-        and not flight.world.is_earth_hidden(second + 1))
+      == (is_in_downlink and not flight.world.loses_earth_in(second))
   }
 }

@@ -40,12 +40,10 @@ pub fn Review.new(flight: Flight) -> Review {
     every second in span.start..=span.end { not flight.world.is_earth_hidden(second) }
   }
 
-  // A second is contact just when a downlink has arrived, and Earth is in view at both its ends.
+  // A second is contact just when a downlink has arrived, and Earth is in view for all of it.
   claim every second in 0..flight.seconds() {
     spans.covers(result.contacts, second)
-      == (contact.is_aimed_at_earth(flight, second)
-        and not flight.world.is_earth_hidden(second)
-        and not flight.world.is_earth_hidden(second + 1))
+      == (contact.is_aimed_at_earth(flight, second) and not flight.world.loses_earth_in(second))
   }
 
   // There's no contact in a turn, or in the seconds that it takes from its clip.

@@ -39,8 +39,8 @@ test "a downlink is told how much of it the Moon hides" {
 test "a crater counts as imaged only until it sets" {
   // Ptolemaeus is 9.2° behind the start, and sets 18.91° after it's passed, which is at 190.6 s.
   review = review_of([imaging(1, :ptolemaeus, 0, 300)], Mission { ..plain, sun_longitude: 0 })
-  expect review.imaging_seconds == 191
-  expect review.lines() == ["191: Below the horizon for 109 s"]
+  expect review.imaging_seconds == 190
+  expect review.lines() == ["190: Below the horizon for 110 s"]
 }
 
 test "a second is lost if its crater is below the horizon for any of it" (

@@ -119,9 +119,7 @@ fn readings(flight: Flight) -> List<Reading> {
 
   claim every second, reading in result {
     reading.is_contact
-      == (contact.is_aimed_at_earth(flight, second)
-        and not flight.world.is_earth_hidden(second)
-        and not flight.world.is_earth_hidden(second + 1))
+      == (contact.is_aimed_at_earth(flight, second) and not flight.world.loses_earth_in(second))
   }
 
   // No row has contact if Earth is hidden there, or at the next row.

@@ -7,14 +7,25 @@ import ./pace { Rate }
 import ./vector { Compass }
 
 // A mission's geometry, worked out once. The Sun and Earth are `up` on their compasses.
-pub data World { mission: Mission, orbit: Orbit, sun: Compass, earth: Compass, rate: Rate }
+// `far_side` is how much of a lap it takes to get as far behind the Moon from Earth as the orbit
+// goes.
+pub data World {
+  mission: Mission,
+  orbit: Orbit,
+  sun: Compass,
+  earth: Compass,
+  far_side: F64,
+  rate: Rate,
+}
 
 pub fn World.new(mission: Mission) -> World {
+  orbit = Orbit(mission)
   World {
     mission,
-    orbit: Orbit(mission),
+    orbit,
     sun: mission.sun(),
     earth: mission.earth(),
+    far_side: orbit.laps_to(-mission.earth().up),
     rate: mission.turn_rate.units * 10_000,
   }
 }
@@ -63,12 +74,25 @@ pub fn World.is_earth_hidden(self, second: Int) -> Bool {
   moon.hides(@orbit.position(second), @earth.up)
 }
 
+// Whether Earth is hidden at any instant of the second that starts here. An orbit that only grazes
+// the Moon's edge can hide it for less than a second, and that's always at the far side.
+pub fn World.loses_earth_in(self, second: Int) -> Bool {
+  claim if @is_earth_hidden(second) or @is_earth_hidden(second + 1) { result }
+
+  if @is_earth_hidden(second) or @is_earth_hidden(second + 1) { return true }
+  next_far_side = (F64(second) / @orbit.period - @far_side).ceil() + @far_side
+  next_far_side * @orbit.period <= F64(second + 1)
+    and moon.hides(@orbit.position_after(@far_side), @earth.up)
+}
+
 pub fn World.is_in_shadow(self, second: Int) -> Bool {
   moon.hides(@orbit.position(second), @sun.up)
 }
 
+// Whether a crater is in view for all of the second that starts here. It can't set and rise in one.
 pub fn World.can_see(self, crater: Crater, second: Int) -> Bool {
-  moon.elevation(@orbit.position(second), crater.position()) > 0.0
+  site = crater.position()
+  [second, second + 1].all(instant => moon.elevation(@orbit.position(instant), site) > 0.0)
 }
 
 pub fn World.is_sunlit(self, crater: Crater) -> Bool { crater.position().dot(@sun.up) > 0.0 }

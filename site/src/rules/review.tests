@@ -70,6 +70,20 @@ test "a low pass outruns a slow craft" {
   expect slow.imaging_seconds == 500 - slow.seconds_of(:lagging)
 }
 
+test "a clip that's too fast to track is a serious fault, even below the horizon" {
+  // The craft ends up 129° from the attitude that this clip asks for.
+  mission = Mission { ..plain, altitude: 50, turn_rate: 0.05, keep_out: 5 }
+  review = review_of([imaging(1, :copernicus, 0, 700)], mission)
+  expect review.seconds_of(:lagging) > 0 and review.has_serious_fault()
+  expect review.seconds_of(:below_horizon) == 700
+}
+
+test "a camera that falls behind in a clip's last second is caught" {
+  // Peary is straight below, going by at 0.94° a second.
+  review = review_of([imaging(1, :peary, 1742, 1743)], Mission { ..plain, turn_rate: 0.05 })
+  expect review.lines() == ["1742: Too fast to track for 1 s"] and review.imaging_seconds == 0
+}
+
 test "the findings leave out no sunlit or missing second" (
   mission: Mission,
   sketches: List<Sketch>,

@@ -1,5 +1,6 @@
 // These follow a plan all the way to what the page says of it, so they cover the joins between the
 // flight and the review.
+import ./attitude { degrees_between }
 import ./flight { Flight, missing_before }
 import ./plan { Plan }
 import ./review { Review }
@@ -36,6 +37,20 @@ pub proof fn no_warning_means_turns_fit(plan: Plan) {
     review.has_serious_fault() or every place, turn in flight.turns {
       turn.route.first.seconds + turn.route.last.seconds
         <= clips[place + 1].start - clips[place].end
+    }
+  }
+}
+
+// And the craft is never off the attitude that a crater's clip asks for, up to its last instant.
+pub proof fn no_warning_means_craters_are_tracked(plan: Plan, place: Int, second: Int) {
+  spec clips = plan.schedule.clips
+  claim if Flight(plan) returns flight and Review(flight) returns review {
+    if 0 <= place < clips.size
+        and clips[place].target is :crater(_)
+        and clips[place].start <= second <= clips[place].end
+        and degrees_between(flight.attitude(second), flight.world.aim(clips[place], second))
+          > 1e-6 {
+      review.has_serious_fault()
     }
   }
 }

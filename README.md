@@ -66,7 +66,8 @@ all read one list of attitudes, with one for each second.
 
 **Export warns of a plan that can't be flown, and its files agree with the checks.**
 - *Proved:* the verdict is a warning exactly when a second has Sun in the camera, a gap is too
-  short, or the camera is off a crater that's in view as a second of its pointing begins.
+  short, or the craft is off the attitude that a crater asks for as a second of its pointing begins
+  or ends, whether or not the crater is in view.
 - *Proved:* the file of every second has a row for each, with its own Sun angle and flags. The
   sequence's rows cover each second once. Each has its own seconds of contact, and lists its own
   seconds of Sun if it has any.
@@ -95,8 +96,8 @@ The brief leaves these open.
   holds inside clips too, so a low pass can be too fast to track.
 - The craft starts ready for its first clip. It turns as soon as a clip ends, and then waits. A turn
   that outlasts its clip is given up, and the next starts from wherever the craft has got to.
-- Only downlink clips count as contact. A second counts as imaging if its crater is sunlit, tracked,
-  and in view for all of it.
+- Only downlink clips count as contact. A second counts as imaging if its crater is sunlit, in view
+  and tracked for all of it.
 - A turn has at most one detour, which stays with the clip that it leads to.
 - A plan with faults can be exported, and the sequence lists them. Sun in the camera, a short gap
   and a pass that's too fast bring a warning. The others only waste time, and don't.

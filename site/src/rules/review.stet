@@ -6,6 +6,7 @@ import ./moon { Crater }
 import ./spans { Span }
 import ./sunlight
 import ./turn { Turn }
+import ./world { World }
 
 // A serious fault means that the plan can't be flown as it's drawn. The others only waste time.
 pub table Fault | label: Str              | is_serious: Bool {
@@ -130,16 +131,20 @@ spec fn has_fault(findings: [Finding], fault: Fault) -> Bool {
   any finding in findings { finding.fault == fault }
 }
 
-// Whether a step has the camera off a crater that's in view, as any of its seconds begins.
+// Whether a step is off the attitude that its crater asks for, as any of its seconds begins or
+// ends.
 spec fn lags_in(flight: Flight, step: Step) -> Bool {
   step.activity is :point(clip)
-    and clip.target is :crater(crater)
-    and any second in step.span.start..step.span.end { is_off_target(flight, clip, crater, second) }
+    and clip.target is :crater(_)
+    and any second in step.span.start..step.span.end { lags_during(flight, clip, second) }
 }
 
-spec fn is_off_target(flight: Flight, clip: Clip, crater: Crater, second: Int) -> Bool {
+spec fn lags_during(flight: Flight, clip: Clip, second: Int) -> Bool {
+  is_off_target(flight, clip, second) or is_off_target(flight, clip, second + 1)
+}
+
+spec fn is_off_target(flight: Flight, clip: Clip, second: Int) -> Bool {
   0 <= second < flight.track.attitudes.size
-    and flight.world.can_see(crater, second)
     and degrees_between(flight.track.attitudes[second], flight.world.aim(clip, second)) > 1e-6
 }
 
@@ -231,9 +236,8 @@ fn Review.check_imaging(edit self, flight: Flight, step: Step, clip: Clip, crate
   }
 
   claim has_fault(@findings, :lagging)
-    == (has_fault(old @findings, :lagging) or any second in step.span.start..step.span.end {
-      is_off_target(flight, clip, crater, second)
-    })
+    == (has_fault(old @findings, :lagging)
+      or any second in step.span.start..step.span.end { lags_during(flight, clip, second) })
 
   var spoiled = Map<Fault, Finding>()
   for second in step.span.start..step.span.end {
@@ -242,11 +246,15 @@ fn Review.check_imaging(edit self, flight: Flight, step: Step, clip: Clip, crate
     }
 
     invariant spoiled.has(:lagging)
-      == any done in step.span.start..second { is_off_target(flight, clip, crater, done) }
+      == any done in step.span.start..second { lags_during(flight, clip, done) }
 
-    if what_spoils(flight, clip, crater, second) is some(fault) {
-      spoiled.get_or_insert(fault, Finding { fault, start: second, seconds: 0, step }).seconds += 1
-    } else {
+    // A clip that the craft can't follow is a serious fault, whether or not there's anything to
+    // see.
+    is_lagging = is_behind(flight, clip, second) or is_behind(flight, clip, second + 1)
+    if is_lagging { add_second(edit spoiled, :lagging, second, step) }
+    if what_hides(flight.world, crater, second) is some(fault) {
+      add_second(edit spoiled, fault, second, step)
+    } else if not is_lagging {
       @imaging_seconds += 1
     }
   }
@@ -254,13 +262,19 @@ fn Review.check_imaging(edit self, flight: Flight, step: Step, clip: Clip, crate
   @findings.append(spoiled.values())
 }
 
-fn what_spoils(flight: Flight, clip: Clip, crater: Crater, second: Int) -> Fault? {
-  claim (result is some(:lagging)) == is_off_target(flight, clip, crater, second)
-  claim result is none | some(:below_horizon | :lagging | :dark)
+fn add_second(edit spoiled: Map<Fault, Finding>, fault: Fault, second: Size, step: Step) {
+  spoiled.get_or_insert(fault, Finding { fault, start: second, seconds: 0, step }).seconds += 1
+}
 
-  world = flight.world
+fn is_behind(flight: Flight, clip: Clip, second: Int) -> Bool {
+  claim result == is_off_target(flight, clip, second)
+
+  flight.attitude(second).degrees_to(flight.world.aim(clip, second)) > rounding
+}
+
+fn what_hides(world: World, crater: Crater, second: Int) -> Fault? {
+  claim result is none | some(:below_horizon | :dark)
+
   if not world.can_see(crater, second) { return :below_horizon }
-  if flight.attitude(second).degrees_to(world.aim(clip, second)) > rounding { return :lagging }
-  if not world.is_sunlit(crater) { return :dark }
-  none
+  if world.is_sunlit(crater) { none } else { :dark }
 }

@@ -1,5 +1,5 @@
 import ./flight { Flight }
-import ./helpers { Sketch, downlink, imaging, plan_of, rolled, sketched }
+import ./helpers { Sketch, downlink, imaging, plain, plan_of, rolled, sketched }
 import ./mission { Mission }
 import ./review { Review }
 
@@ -16,6 +16,14 @@ test "a clip is trimmed to its longest part in view, if it has one" {
   expect first_remedy([downlink(1, 2000, 6000)]) is :change(_, clip)
     and clip == downlink(1, 4928, 6000)
   expect first_remedy([imaging(1, :plato, 4000, 4100)]) is :advice(_)
+}
+
+test "a trim keeps a downlink's contact, and not a longer part that's all missing seconds" {
+  // The turn lasts until 2200 s, and Earth is hidden from 2139.7 s to 4927.8 s.
+  clips = [rolled(1, 0, 1000, 0), rolled(2, 1010, 5500, -60)]
+  plan = plan_of(clips, Mission { ..plain, turn_rate: 0.05 })
+  expect remedy_for(plan, Review(Flight(plan)).findings[1])
+    == :change("Trim to what's in view", rolled(2, 4928, 5500, -60))
 }
 
 test "a remedy fits the plan, and clears its fault" (mission: Mission, from: Sketch, to: Sketch) {

@@ -41,3 +41,27 @@ test "a remedy fits the plan, and clears its fault" (mission: Mission, from: Ske
     )
   }
 }
+
+// The longest unbroken contact from a second on.
+fn best_contact(plan: Plan, from: Int) -> Int {
+  contacts = Review(Flight(plan)).contacts.filter(span => span.start >= from)
+  contacts.map(span => span.seconds()).max() else 0
+}
+
+test "a trim is offered just when there's contact to keep, and keeps the longest" {
+  set_time_limit(120s)
+
+  // The turn takes 20 s a degree, so it may end before the clip, in view, or behind the Moon.
+  (start, end) = (each(1010, 1500, 2100, 3000), each(4000, 5000, 5500, 7000))
+  clips = [rolled(1, 0, 1000, 0), rolled(2, start, end, each(0, -30, -50, -60, -170))]
+  plan = plan_of(clips, Mission { ..plain, turn_rate: 0.05 })
+  for finding in Review(Flight(plan)).findings.filter(it => it.fault is :blackout) {
+    if remedy_for(plan, finding) is :change(_, clip) {
+      mended = plan.with_clip(clip) else panic("the remedy overlaps another clip")
+      expect best_contact(plan, start) > 0
+        and best_contact(mended, start) == best_contact(plan, start)
+    } else {
+      expect best_contact(plan, start) == 0
+    }
+  }
+}

@@ -3,7 +3,7 @@ import ./openings
 import ./placing
 import ./plan { Plan }
 import ./review { Finding }
-import ./spans
+import ./spans { Span }
 import ./turn { Turn }
 import ./world { World }
 
@@ -17,7 +17,8 @@ pub fn remedy_for(plan: Plan, finding: Finding) -> Remedy {
     (:glare, :hold) =>
       :advice("This holds the attitude of the clip beside it, so change that clip.")
     (:short_gap, :turn(turn)) => later(plan, turn)
-    (:blackout | :below_horizon, :point(clip)) => trimmed(World(plan.mission), clip)
+    (:blackout | :below_horizon, :point(clip)) =>
+      trimmed(World(plan.mission), clip, finding.step.span)
     (:lagging, _) =>
       :advice("Fly higher, raise the rate limit, or image before the craft is overhead.")
     (:dark, _) => :advice("Choose a sunlit crater, or move the Sun in the Mission tab.")
@@ -40,9 +41,12 @@ fn later(plan: Plan, turn: Turn) -> Remedy {
   :change("Start {turn.missing} s later", clip)
 }
 
-fn trimmed(world: World, clip: Clip) -> Remedy {
+// Only the seconds in `pointing` are worth keeping, since a late turn takes up the others.
+fn trimmed(world: World, clip: Clip, pointing: Span) -> Remedy {
   visible = spans.within(openings.in_view(world, clip.target, clip.end), clip.span())
-  longest = visible.max_by(span => span.seconds())
+  longest = visible
+      .filter(span => span.end > pointing.start)
+      .max_by(span => span.end - max(span.start, pointing.start))
     else return :advice("Select the clip to see when its target is in view, and drag it there.")
   :change("Trim to what's in view", Clip { ..clip, start: longest.start, end: longest.end })
 }

@@ -1,5 +1,6 @@
 import test_tabs { BrowserTab, css, open_tab }
-import ./page_helpers { block, saved_plan }
+import ../rules/helpers { plan_of, rolled }
+import ./page_helpers { block, open_plan, saved_plan }
 
 with test_tabs
 
@@ -95,4 +96,9 @@ test "a change in another tab ends this one's drag, and can't be undone from her
   one.pointer_up()
   expect one.count(css(".clip")) == 5 and one.is_disabled("Undo")
   expect_saved(other, 2, 2900, 4300)
+}
+
+test "a turn that's given up is labeled with the degrees that fit in its block" {
+  tab = open_plan(plan_of([rolled(1, 0, 100, 0), rolled(2, 110, 140, -120)]))
+  expect tab.texts(block("Turn to Earth, 0:01:40 – 0:02:20")) == ["40° of 120°"]
 }

@@ -95,7 +95,8 @@ The brief leaves these open.
 - The antenna is at right angles to the camera, and roll counts toward the rate limit. The limit
   holds inside clips too, so a low pass can be too fast to track.
 - The craft starts ready for its first clip. It turns as soon as a clip ends, and then waits. A turn
-  that outlasts its clip is given up, and the next starts from wherever the craft has got to.
+  that outlasts its clip is given up, and the next starts from wherever the craft has got to. Its
+  block says how far it got, as in "40° of 120°".
 - Only downlink clips count as contact. A second counts as imaging if its crater is sunlit, in view
   and tracked for all of it.
 - A turn has at most one detour, which stays with the clip that it leads to.

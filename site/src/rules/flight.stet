@@ -157,6 +157,10 @@ pub fn Flight.rate_at(self, second: Int) -> F64 {
   @attitude(second).degrees_to(@attitude(min(second + 1, @seconds())))
 }
 
+pub fn Flight.degrees_in(self, span: Span) -> F64 {
+  List.filled_by(span.seconds(), i => @rate_at(span.start + i)).sum()
+}
+
 pub fn Flight.fastest_rate(self, span: Span) -> F64 {
   var fastest = 0.0
   for second in span.start..span.end { fastest = max(fastest, @rate_at(second)) }

@@ -157,8 +157,12 @@ pub fn Flight.rate_at(self, second: Int) -> F64 {
   @attitude(second).degrees_to(@attitude(min(second + 1, @seconds())))
 }
 
-pub fn Flight.degrees_in(self, span: Span) -> F64 {
-  List.filled_by(span.seconds(), i => @rate_at(span.start + i)).sum()
+// The degrees that are flown in a turn. If it's given up, they're followed by all that it needed.
+pub fn Flight.show_degrees(self, turn: Turn) -> Text {
+  (span, whole) = (turn.span(), "{turn.route.degrees().to_fixed(0)}°")
+  if span.seconds() == turn.needed() { return whole }
+  flown = List.filled_by(span.seconds(), i => @rate_at(span.start + i)).sum()
+  "{flown.to_fixed(0)}° of {whole}"
 }
 
 pub fn Flight.fastest_rate(self, span: Span) -> F64 {

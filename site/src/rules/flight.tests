@@ -88,3 +88,19 @@ test "steps fill the timeline, and each clip starts on target" (
 
   expect reached == flight.seconds()
 }
+
+test "each turn is labeled with the degrees that are flown in it, within the limit" (
+  mission: Mission,
+  sketches: List<Sketch>,
+) {
+  set_time_limit(120s)
+  flight = Flight(sketched(mission, sketches))
+  for turn in flight.turns {
+    span = turn.span()
+    shown = flight.show_degrees(turn).cut_text("°").0.to_float() else panic("it has degrees")
+    axes = flight.track.attitudes[span.start..=span.end].map(attitude => Axes(attitude))
+    flown = List.filled_by(span.seconds(), i => axes[i].degrees_to(axes[i + 1])).sum()
+    expect (shown - flown).abs() <= 0.501
+    expect shown <= F64(span.seconds()) * F64(mission.turn_rate.units) / 100.0 + 0.501
+  }
+}

@@ -60,7 +60,6 @@ pub fn Turn.span(self) -> Span {
   Span { start: @start, end: min(@start + @needed(), @clip.end) }
 }
 
-pub fn Turn.is_given_up(self) -> Bool { @span().seconds() < @needed() }
 pub fn Turn.overrun(self) -> Span { Span { start: @clip.start, end: @clip.start + @missing } }
 
 pub fn Route.new(world: World, from: Attitude, clip: Clip, arrival: Int) -> Route {

@@ -96,8 +96,7 @@ view TurnBlock(turn: Turn) {
     on.click={selection.select_turn(turn)}
   >
     if turn.clip.detour is not none { "◆ " }
-    if turn.is_given_up() { "{planner.flight.degrees_in(turn.span()).to_fixed(0)}° of " }
-    "{turn.route.degrees().to_fixed(0)}°"
+    {planner.flight.show_degrees(turn)}
   </button>
   if turn.missing > 0 {
     <div

@@ -1,8 +1,5 @@
 import test_tabs { BrowserTab, css, open_tab }
-import ../rules/flight { Flight }
-import ../rules/helpers { Sketch, plain, plan_of, rolled, sketched }
-import ../rules/mission { Mission, TurnRate }
-import ../rules/reference { Axes }
+import ../rules/helpers { plan_of, rolled }
 import ./page_helpers { block, open_plan, saved_plan }
 
 with test_tabs
@@ -104,23 +101,4 @@ test "a change in another tab ends this one's drag, and can't be undone from her
 test "a turn that's given up is labeled with the degrees that fit in its block" {
   tab = open_plan(plan_of([rolled(1, 0, 100, 0), rolled(2, 110, 140, -120)]))
   expect tab.texts(block("Turn to Earth, 0:01:40 – 0:02:20")) == ["40° of 120°"]
-}
-
-test "each turn's block gives the degrees that are flown in it, within the limit" (
-  turn_rate: TurnRate,
-  sketches: [Sketch; 4],
-) {
-  set_time_limit(120s)
-  plan = sketched(Mission { ..plain, turn_rate }, sketches)
-  (tab, flight) = (open_plan(plan), Flight(plan))
-  for turn in flight.turns {
-    span = turn.span()
-    labels = tab.texts(block("{turn.title()}, {clock.show_span(span)}"))
-    shown =
-      labels[0].replace("◆", "").trim().cut_text("°").0.to_float() else panic("it has degrees")
-    axes = flight.track.attitudes[span.start..=span.end].map(attitude => Axes(attitude))
-    flown = List.filled_by(span.seconds(), i => axes[i].degrees_to(axes[i + 1])).sum()
-    expect (shown - flown).abs() <= 0.501
-    expect shown <= F64(span.seconds()) * F64(turn_rate.units) / 100.0 + 0.501
-  }
 }

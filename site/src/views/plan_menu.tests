@@ -36,3 +36,14 @@ test "a file with an impossible mission changes nothing" {
   tab.click("Cancel")
   expect tab.is_disabled("Undo")
 }
+
+test "a file with a misspelled field is refused, and not opened with that field's default" {
+  tab = open_tab("/")
+  for (field, misspelled) in [(`"keep_out":35`, `"keepout":60`), (`"roll":150`, `"rol":150`)] {
+    open_file(tab, json.encode(sample.plan()).replace(field, misspelled))
+    expect tab.has_text(css("dialog"), "That isn't a plan")
+    tab.click("Cancel")
+  }
+
+  expect tab.is_disabled("Undo")
+}

@@ -35,12 +35,15 @@ view OpenDialog(on.close) {
     restart if running
 
     text = await Files.read_text(file)
-    if json.try_decode<Plan>(text else "") is some(plan) {
-      load(plan)
-      await on.close()
-    } else {
+
+    // A misspelled field would otherwise be skipped, and a limit would quietly take its default.
+    plan = json.decode_strict<Plan>(text else "") catch _ {
       @has_failed = true
+      return
     }
+
+    load(plan)
+    await on.close()
   }
 
   <dialog.Dialog aria-label="Open a plan" on.close={on.close()}>

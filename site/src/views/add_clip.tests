@@ -35,3 +35,11 @@ test "a full timeline says so" {
   tab.click("Add downlink")
   expect tab.has_text(css(".toast"), "The timeline is full.") and tab.count(css(".clip")) == 1
 }
+
+test "Backspace, while typing a crater's name in the menu, deletes no clip" {
+  tab = open_tab("/")
+  tab.click(block("Tycho"))
+  tab.click("Add crater")
+  for key in ["p", "backspace"] { tab.press(key) }
+  expect tab.count(css(".clip")) == 6
+}

@@ -1,7 +1,7 @@
 import test_tabs { css, open_tab }
 import ./rules/helpers { plain, plan_of, rolled }
 import ./rules/mission { Mission }
-import ./views/page_helpers { open_plan }
+import ./views/page_helpers { block, open_plan, saved_plan }
 
 with test_tabs
 
@@ -31,6 +31,25 @@ test "the keys do what Help says" {
   tab.click(css(".ruler"))
   tab.press("space")
   expect tab.is_visible("Pause")
+}
+
+test "no key changes the plan from inside a menu or a dialog" {
+  set_time_limit(120s)
+  tab = open_tab("/")
+  tab.click("Start 244 s later")
+  before = saved_plan(tab)
+  for opener in ["Add crater", "Plan", "Export", "Help"] {
+    tab.click(block("Tycho"))
+    tab.click(opener)
+
+    // Space would press the item that has the focus, and Escape closes it.
+    for command in commands.all.filter(it => it.id is not :play | :cancel) {
+      tab.press(command.keys.replace("mod", "ctrl").replace("plus", "+"))
+      expect saved_plan(tab) == before
+    }
+
+    tab.press("escape")
+  }
 }
 
 test "the page fits a phone and a tablet" {

@@ -25,6 +25,9 @@ pub const all: List<Command<Action>> = [
 var listener = shortcuts.Listener()
 
 pub fn press(event: KeyEvent) {
+  // An open menu keeps its keys, as a dialog does.
+  if page.rect("[role=menu]:focus-within") is not none { return }
+
   // Space belongs to a control that has the focus, unless that's a block that's already selected.
   control = page.rect(":is(button, [type=checkbox]):focus:not(.lane [aria-pressed=true])")
   if event.key == " " and control is not none { return }

@@ -79,3 +79,17 @@ test "the craft is drawn turning at its limit, and doesn't hurry for a short gap
     expect (offset - Point { x: -0.809 * west, y: -0.1422 * west - 0.9703 * north }).length() < 0.2
   }
 }
+
+test "the keys swing and zoom the view too, and leave the timeline's zoom alone" {
+  tab = open_tab("/")
+  before = footprint(tab)
+  tab.press_in(css(".globe > svg"), "+")
+  expect footprint(tab).length() > before.length() + 10.0 and tab.is_disabled("Zoom out")
+  tab.press("-")
+  expect (footprint(tab) - before).length() < 0.2
+  tab.press("left")
+  expect footprint(tab).x > before.x + 10.0
+  tab.press("right")
+  tab.press("up")
+  expect footprint(tab).y > before.y + 10.0
+}

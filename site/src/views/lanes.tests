@@ -1,5 +1,5 @@
 // The sample's times here were worked out separately, with rotation matrices.
-import test_tabs { BrowserTab, css, open_tab }
+import test_tabs { BrowserTab, css, open_tab, role, wait }
 import ../rules/clip { Clip, Detour }
 import ../rules/helpers { plain, plan_of, rolled }
 import ../rules/mission { Mission }
@@ -68,4 +68,12 @@ test "the graphs show a turn that's over within one of their columns" {
   tab = page_helpers.open_plan(plan_of([rolled(1, 0, 103, 0), back], mission))
   expect graph_of(tab, ".sun-lane").filter(((_, y)) => y != 90.0) == [(105.0, 180.0 - 84.0)]
   expect graph_of(tab, ".rate-lane").filter(((_, y)) => y != 100.0) == [(105.0, 0.0)]
+}
+
+test "the keyboard can read a blackout's times" {
+  tab = page_helpers.open_plan(plan_of([]))
+  tab.press_in(css(".blackout"), "shift+tab")
+  tab.press("tab")
+  wait(1s)
+  expect tab.texts(role(:tooltip)) == ["Behind the Moon, 0:35:39 – 1:22:08"]
 }

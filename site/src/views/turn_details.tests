@@ -40,6 +40,17 @@ test "a detour that's moved into the Sun is caught, and can be removed" {
   expect tab.texts(css(".totals dd"))[0] == "339 s"
 }
 
+test "the keyboard can give a turn a detour when the search finds none" {
+  tab = open_plan(plan_of([rolled(1, 0, 100, 0), rolled(2, 500, 600, 80)]))
+  tab.press_in(block("Turn to Earth"), "enter")
+  tab.press_in("Add a detour", "enter")
+  expect tab.has_text(css(".toast"), "No detour was found")
+  tab.press_in("Type in a detour", "enter")
+  enter(tab, "Detour from Sun (°)", "70")
+  enter(tab, "Around Sun (°)", "-40")
+  expect saved_plan(tab).schedule.get(2)?.detour == Detour { sun_angle: 70, bearing: -40 }
+}
+
 test "the sky map changes nothing unless a turn is selected" {
   tab = open_tab("/")
   tab.click(css(".sky svg"))

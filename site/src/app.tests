@@ -52,6 +52,13 @@ test "no key changes the plan from inside a menu or a dialog" {
   }
 }
 
+test "everything that has a tooltip is a stop for the Tab key" {
+  tab = open_tab("/")
+  tab.click(block("Tycho"))
+  expect tab.count(css(".in-view[data-tip]")) == 2
+  expect tab.count(css("[data-tip]:not(button, [tabindex='0'])")) == 0
+}
+
 test "the page fits a phone and a tablet" {
   tab = open_tab("/")
   for width in [360, 768, 1024] {

@@ -19,7 +19,7 @@ The page opens on a sample with three faults. Each has a button under **Checks**
   view. Drag a clip to move it, drag an edge to trim it, or set its times and roll under **Details**.
 - Drag along the ruler, or press Play, to see the craft and its cones. **Ride along** gets close.
 - The round map is the whole sky, with the Sun in the middle. Select a turn, and then press
-  **Add a detour** for a safe one, or drag on the map to choose your own.
+  **Add a detour** for a safe one. To choose your own, drag on the map or press **Type in a detour**.
 - **Mission** has the orbit, the rate limit, the keep-out angle, and the Sun's and Earth's directions.
 - **Export** gives the sequence as CSV, by step or by second. Its quaternions turn the craft's axes
   (camera +z, antenna +x) into the Moon's (x through 0°N 0°E, z north).

@@ -1,5 +1,7 @@
 section.globe { grid-area: globe; position: relative; overflow: hidden; background: var(--space); }
 svg { position: absolute; width: 100%; height: 100%; cursor: grab; touch-action: pan-y; user-select: none; }
+svg:focus { outline: none; }
+svg:focus-visible { outline: 2px solid var(--camera); outline-offset: -2px; }
 
 .stars { fill: #c9d6f0; opacity: 0.8; }
 .orbit { fill: none; stroke: #7f93b8; stroke-width: 1; }

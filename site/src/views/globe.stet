@@ -36,11 +36,20 @@ pub view Globe() {
     }
   }
 
+  // The timeline zooms by the same keys, so they stop here.
+  fn press(event: KeyEvent) {
+    follow(gestures.key(event, 500.0, 440.0) else return)
+    event.prevent_default()
+    event.stop_propagation()
+  }
+
   <section class="globe" aria-label="Orbit">
     <svg
       viewBox="-250 -220 500 440"
       role="img"
       aria-label="The Moon, and the craft with its viewing cones"
+      tabindex="0"
+      on.keydown={press(event)}
       on.pointerdown={@pointers.press(event)}
       on.pointermove={if @pointers.move(event) is some(motion) { follow(motion) }}
       on.pointerup={@pointers.lift(event)}

@@ -25,6 +25,7 @@ pub view Help() {
             "The round map is the whole sky, with the Sun in the middle. The camera has to stay out "
             "of the red circle. Select a turn and drag on the map to give it a detour."
           </p>
+          <p>"Drag the Moon to swing the view, or tab to it and use the arrow keys, + and -."</p>
           <p>
             "This is a sketch. The orbit is a circle, the Moon is a ball that doesn't spin, the Sun "
             "and Earth stay put, and the craft reaches its rate at once."

@@ -9,6 +9,7 @@ polyline, line { fill: none; stroke-width: 1.5; stroke-linejoin: round; vector-e
 .rate-lane line { stroke: var(--faint); stroke-width: 1; stroke-dasharray: 2 4; opacity: 0.6; }
 
 .band { position: absolute; inset-block: 0; min-width: 1px; container-type: inline-size; color: var(--faint); font-size: 11px; }
+.band:focus-visible { outline: 2px solid var(--ink); outline-offset: -1px; }
 .band span { display: block; padding: 1px 6px; overflow: hidden; text-overflow: ellipsis; white-space: nowrap; }
 @container (width < 52px) { .band span { display: none; } }
 

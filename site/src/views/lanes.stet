@@ -12,11 +12,15 @@ pub fn percent(seconds: Int) -> F64 { F64(seconds) * 100.0 / F64(planner.seconds
 
 pub view Bands(spans: [Span], kind: Literal, label: Str) {
   for i, span in spans key i {
+    description = "{label}, {clock.show_span(span)}"
     <div
       class="band {kind}"
       style.left="{percent(span.start)}%"
       style.width="{percent(span.seconds())}%"
-      data-tip="{label}, {clock.show_span(span)}"
+      role="img"
+      tabindex="0"
+      aria-label={description}
+      data-tip={description}
     >
       <span>{label}</span>
     </div>

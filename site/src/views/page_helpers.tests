@@ -15,7 +15,7 @@ pub fn saved_plan(tab: BrowserTab) -> Plan {
 }
 
 // The clip or the turn on the timeline whose label starts this way.
-pub fn block(label: Str) -> Text { css(".pointing-lane [aria-label^='{label}']") }
+pub fn block(label: Str) -> Text { css(".pointing-lane button[aria-label^='{label}']") }
 
 pub fn number(tab: BrowserTab, selector: Str, attribute: Str) -> F64 {
   tab.attribute(css(selector), attribute)?.to_float() else panic("that attribute isn't a number")

@@ -5,6 +5,9 @@ import ../state/planner
 import ./checks { DetourButton, Findings }
 import ./number_field { NumberField }
 
+// A detour that's to be typed in starts out here.
+const away_from_sun = Detour { sun_angle: 180, bearing: 0 }
+
 pub view TurnDetails(turn: Turn) {
   findings = planner.review.findings_in(turn.span())
 
@@ -13,8 +16,13 @@ pub view TurnDetails(turn: Turn) {
   <Findings findings={findings}/>
   if turn.clip.detour is some(detour) {
     <DetourFields detour={detour} on.reroute={planner.put(Clip { ..turn.clip, detour: value })}/>
-  } else if not findings.any(finding => finding.fault is :glare) {
-    <div><DetourButton turn={turn}/></div>
+  } else {
+    <div class="row">
+      if not findings.any(finding => finding.fault is :glare) { <DetourButton turn={turn}/> }
+      <button class="small" on.click={planner.put(Clip { ..turn.clip, detour: away_from_sun })}>
+        "Type in a detour"
+      </button>
+    </div>
   }
   <p class="hint">"Press or drag on the sky map to send the camera through that point."</p>
 }

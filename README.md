@@ -76,7 +76,7 @@ all read one list of attitudes, with one for each second.
   findings, and that a clear row lists no Sun.
 
 It's also proved that clips never overlap, that a clip is refused only if it would, and that placing
-or deleting one never loses another.
+or deleting one never loses or adds another.
 
 What the page draws, the Imaging total, the findings that only waste time, dragging, the detour
 search and the remedies are only tested. The tests export generated plans, and judge the files by

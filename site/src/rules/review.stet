@@ -41,6 +41,10 @@ pub fn Review.new(flight: Flight) -> Review {
     every second in span.start..=span.end { not flight.world.is_earth_hidden(second) }
   }
 
+  claim every second in 0..flight.seconds() {
+    spans.covers(result.blackouts, second) == flight.world.loses_earth_in(second)
+  }
+
   // A second is contact just when a downlink has arrived, and Earth is in view for all of it.
   claim every second in 0..flight.seconds() {
     spans.covers(result.contacts, second)

@@ -35,6 +35,7 @@ pub fn Schedule.put(edit self, clip: Clip) -> Bool {
 
   claim if result { @clips.has(clip) } else { identical(self, old self) }
   claim every other in old @clips { other.id == clip.id or @clips.has(other) }
+  claim every other in @clips { other == clip or (old @clips).has(other) }
 
   if not @has_room_for(clip) { return false }
   @remove(clip.id)

@@ -11,16 +11,29 @@ It's written in Stet. Stet's pages are experimental, and this one has only been 
     stet prove
     stet release        # writes the site to site/dist
 
+## Open questions
+
+- **Should the sequence say how to fly each row?** It gives only a row's two ends. An Image row has
+  to be tracked, since interpolating its ends takes a path that wasn't checked. A turn was checked
+  at the limit, and may arrive before its row ends, which matters only if the shadow is trusted. The
+  file of every second has what was checked.
+- **Should a second with the Sun in the camera count as imaging?** It does now, and Export warns.
+- **Should the browser keep more than the latest plan?** Clearing it or opening another can be
+  undone only until a reload, or a change in another tab. A browser that's killed can lose a minute
+  of edits.
+
 ## Using it
 
 The page opens on a sample with three faults. Each has a button under **Checks** that mends it.
 
 - **Add crater** and **Add downlink** put a clip in the next free stretch that has its target in
-  view. Drag a clip to move it, drag an edge to trim it, or set its times and roll under **Details**.
+  view. Drag a clip to move it, drag an edge to trim it, or set its times and roll under
+  **Details**.
 - Drag along the ruler, or press Play, to see the craft and its cones. **Ride along** gets close.
-- The round map is the whole sky, with the Sun in the middle. Select a turn, and then press
-  **Add a detour** for a safe one. To choose your own, drag on the map or press **Type in a detour**.
-- **Mission** has the orbit, the rate limit, the keep-out angle, and the Sun's and Earth's directions.
+- The round map is the whole sky, with the Sun in the middle. Select a turn, and then press **Add a
+  detour** for a safe one. To choose your own, drag on the map or press **Type in a detour**.
+- **Mission** has the orbit, the rate limit, the keep-out angle, and the Sun's and Earth's
+  directions.
 - **Export** gives the sequence as CSV, by step or by second. Its quaternions turn the craft's axes
   (camera +z, antenna +x) into the Moon's (x through 0°N 0°E, z north).
 - The plan is kept in the browser, and **Plan** saves or opens it as a file. Help lists the keys.
@@ -67,7 +80,8 @@ all read one list of attitudes, with one for each second.
 **Export warns of a plan that can't be flown, and its files agree with the checks.**
 - *Proved:* the verdict is a warning exactly when a second has Sun in the camera, a gap is too
   short, or the craft is off the attitude that a crater asks for as a second of its pointing begins
-  or ends, whether or not the crater is in view.
+  or ends, whether or not the crater is in view. So with no warning, every crater is tracked at each
+  whole second of its clip.
 - *Proved:* the file of every second has a row for each, with its own Sun angle and flags. The
   sequence's rows cover each second once. Each has its own seconds of contact, and lists its own
   seconds of Sun if it has any.
@@ -108,6 +122,8 @@ The brief leaves these open.
   the last row, so it never has contact, and its Sun flag is for that instant alone.
 - Both files keep the quaternions' signs steady. Interpolate a turn's two ends as they're written,
   since for a half turn only their signs say which way round was checked.
+- A plan's file is refused if it has a field that the page doesn't know. A setting that's left out
+  takes its default.
 - The timeline stretches to its last clip, so shortening the mission hides nothing.
 - The craft isn't to scale, and of its cones only the keep-out has a real angle. The Moon's seas and
   small craters are scenery.

@@ -11,17 +11,6 @@ It's written in Stet. Stet's pages are experimental, and this one has only been 
     stet prove
     stet release        # writes the site to site/dist
 
-## Open questions
-
-- **Should the sequence say how to fly each row?** It gives only a row's two ends. An Image row has
-  to be tracked, since interpolating its ends takes a path that wasn't checked. A turn was checked
-  at the limit, and may arrive before its row ends, which matters only if the shadow is trusted. The
-  file of every second has what was checked.
-- **Should a second with the Sun in the camera count as imaging?** It does now, and Export warns.
-- **Should the browser keep more than the latest plan?** Clearing it or opening another can be
-  undone only until a reload, or a change in another tab. A browser that's killed can lose a minute
-  of edits.
-
 ## Using it
 
 The page opens on a sample with three faults. Each has a button under **Checks** that mends it.
@@ -37,6 +26,25 @@ The page opens on a sample with three faults. Each has a button under **Checks**
 - **Export** gives the sequence as CSV, by step or by second. Its quaternions turn the craft's axes
   (camera +z, antenna +x) into the Moon's (x through 0°N 0°E, z north).
 - The plan is kept in the browser, and **Plan** saves or opens it as a file. Help lists the keys.
+
+## Getting the pictures home
+
+- **Taking.** A second counts as imaging if, for all of it, its crater is sunlit and tracked, and
+  sees the craft above the least elevation. It takes the camera rate, even with the Sun in the
+  camera. The recorder starts empty. What fits is stored, the rest is lost, and nothing is
+  overwritten.
+- **Sending.** The first lock-on seconds of each unbroken stretch of contact send nothing, but count
+  as contact. Each later second sends up to the downlink rate: urgent pictures first, and otherwise
+  the oldest.
+- **Mending.** Checks reports each clip that loses pictures, and the total left aboard. Each has a
+  button that adds one downlink to lessen that amount, to nothing if it finds room. That changes no
+  other clip, brings no new Sun or missing seconds, and costs no imaging or contact. If no such
+  downlink is found, the page says so and changes nothing.
+- **Always,** for each clip and in all, what's been taken is exactly what's lost, sent and aboard.
+  The recorder is never overfull or below empty. Nothing is sent before it's taken, or outside
+  locked-on contact.
+- A plan from before the recorder takes the default settings, and keeps its attitudes, its four
+  totals and its verdict.
 
 ## The rules, and how they're checked
 
@@ -111,11 +119,13 @@ The brief leaves these open.
 - The craft starts ready for its first clip. It turns as soon as a clip ends, and then waits. A turn
   that outlasts its clip is given up, and the next starts from wherever the craft has got to. Its
   block says how far it got, as in "40° of 120°".
-- Only downlink clips count as contact. A second counts as imaging if its crater is sunlit, in view
-  and tracked for all of it.
+- Only downlink clips count as contact.
 - A turn has at most one detour, which stays with the clip that it leads to.
 - A plan with faults can be exported, and the sequence lists them. Sun in the camera, a short gap
-  and a pass that's too fast bring a warning. The others only waste time, and don't.
+  and a pass that's too fast bring a warning. The others only waste time or pictures, and don't.
+- The sequence gives only a row's two ends. **An Image row is tracked, not interpolated,** since
+  interpolating its ends takes a path that wasn't checked. A turn was checked at the limit, and may
+  arrive before its row ends. The file of every second has what was checked.
 - A detour is two rows of the sequence, and each lists its own seconds of Sun. A short gap is listed
   once, on the row where the gap ends.
 - In the file of every second, a row's flags are for the second that starts there. None starts at
@@ -124,6 +134,9 @@ The brief leaves these open.
   since for a half turn only their signs say which way round was checked.
 - A plan's file is refused if it has a field that the page doesn't know. A setting that's left out
   takes its default.
+- The browser keeps only the latest plan. Clearing it or opening another can be undone until a
+  reload, or a change in another tab. A browser that's killed can lose a minute of edits.
+- A number on the timeline is shown whole or not at all, and every short gap is marked.
 - The timeline stretches to its last clip, so shortening the mission hides nothing.
 - The craft isn't to scale, and of its cones only the keep-out has a real angle. The Moon's seas and
   small craters are scenery.

@@ -7,6 +7,7 @@ pub type Latitude = Int where -90 <= it <= 90
 pub type Bearing = Int where -180 <= it <= 180
 pub type OrbitCount = Int where 1 <= it <= 6
 pub type KeepOut = Int where 5 <= it <= 90
+pub type Elevation = Int where 0 <= it <= 80
 pub type Hundredths = Decimal(2)
 pub type TurnRate = Hundredths where 0.05 <= it <= 3
 
@@ -23,6 +24,7 @@ pub data Mission is Json {
   turn_rate: TurnRate = 0.2,
   keep_out: KeepOut = 35,
   trusts_shadow: Bool = false,
+  least_elevation: Elevation = 0,
 }
 
 pub fn Mission.sun(self) -> Compass { Compass.at(F64(@sun_latitude), F64(@sun_longitude)) }

@@ -9,7 +9,7 @@ import ./world { World }
 const usual_length = 900
 const least_length = 180
 
-// The spans in which the Moon doesn't hide a target.
+// The spans in which the Moon doesn't hide a target, and a crater's pass isn't too low.
 pub fn in_view(world: World, target: Target, seconds: Size) -> List<Span> {
   spans.flagged(List.filled_by(seconds, second => match target {
     :earth => not world.loses_earth_in(second)
@@ -24,12 +24,20 @@ pub fn next(plan: Plan, target: Target, now: Size) -> Clip? {
   visible = in_view(world, target, plan.seconds())
   open = free_time(plan, world).flat_map(free => spans.within(visible, free))
   upcoming = spans.within(open, Span { start: now, end: plan.seconds() })
-  opening = try (upcoming + open).first_where(span => span.seconds() >= least_length)
+  shortest = shortest_opening(world, target, visible)
+  opening = try (upcoming + open).first_where(span => span.seconds() >= shortest)
   length = min(usual_length, opening.seconds())
 
   // A crater is seen best in the middle of its pass.
   start = opening.start + if target is :earth { 0 } else { (opening.seconds() - length) / 2 }
   Clip { id: plan.schedule.unused_id(), target, start, end: start + length }
+}
+
+// A high least elevation leaves only brief passes, and then a whole one is enough. Those of two
+// laps can differ by a second.
+fn shortest_opening(world: World, target: Target, visible: [Span]) -> Int {
+  if target is :earth or world.mission.least_elevation == 0 { return least_length }
+  min(least_length, (visible.map(span => span.seconds()).max() else 0) - 1)
 }
 
 // A clip as near to `now` as there's room, whether or not its target is in view.

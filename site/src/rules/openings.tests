@@ -1,4 +1,5 @@
-import ./helpers { downlink, plan_of }
+import ./helpers { downlink, plain, plan_of }
+import ./mission { Mission }
 
 test "a downlink starts now, or when Earth rises, or after time for a turn" {
   plan = plan_of([downlink(1, 0, 500)])
@@ -18,4 +19,10 @@ test "a crater that never rises has no opening, but can still be placed" {
   expect next(plan_of([]), :crater(:langrenus), 0) is none
   expect anywhere(plan_of([]), :crater(:langrenus), 50)?.start == 50
   expect anywhere(plan_of([downlink(1, 0, 7000)]), :earth, 50) is none
+}
+
+test "a new clip keeps above the least elevation, however brief that makes its pass" {
+  plan = plan_of([], Mission { ..plain, least_elevation: each(10, 30, 60) })
+  clip = next(plan, :crater(:peary), 0) else panic("there's a pass")
+  expect in_view(World(plan.mission), :crater(:peary), plan.seconds()) == [clip.span()]
 }

@@ -90,11 +90,13 @@ pub fn is_sun_behind_moon(mission: Mission, second: Int) -> Bool {
   degrees_above_limb(mission, F64(second), sun) <= 0.0
 }
 
-// A crater is in view while it's on the cap of the Moon that the craft can see.
-pub fn is_crater_in_view(mission: Mission, crater: Crater, time: F64) -> Bool {
+// The craft is more than `elevation` above a crater's horizon while the crater is on a cap of the
+// Moon below it, whose size comes from the law of sines.
+pub fn is_crater_in_view(mission: Mission, crater: Crater, time: F64, elevation: Int = 0) -> Bool {
   (north, east) = (crater.latitude * tau / 360.0, crater.longitude * tau / 360.0)
   site = (north.cos() * east.cos(), north.cos() * east.sin(), north.sin())
-  180.0 - degrees_apart(nadir(mission, time), site) < 90.0 - moon_half_width(mission)
+  off_nadir = (radians(elevation).cos() * 1737.4 / (1737.4 + F64(mission.altitude))).asin()
+  180.0 - degrees_apart(nadir(mission, time), site) < 90.0 - F64(elevation) - off_nadir.to_degrees()
 }
 
 // This goes by how wide the Moon looks from the craft.

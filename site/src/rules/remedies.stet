@@ -17,7 +17,7 @@ pub fn remedy_for(plan: Plan, finding: Finding) -> Remedy {
     (:glare, :hold) =>
       :advice("This holds the attitude of the clip beside it, so change that clip.")
     (:short_gap, :turn(turn)) => later(plan, turn)
-    (:blackout | :below_horizon, :point(clip)) =>
+    (:blackout | :below_horizon | :too_low, :point(clip)) =>
       trimmed(World(plan.mission), clip, finding.step.span)
     (:lagging, _) =>
       :advice("Fly higher, raise the rate limit, or image before the craft is overhead.")

@@ -15,6 +15,7 @@ pub table Fault | label: Str              | is_serious: Bool {
   lagging       | "Too fast to track"     | true
   blackout      | "Earth behind the Moon" | false
   below_horizon | "Below the horizon"     | false
+  too_low       | "Too low in the sky"    | false
   dark          | "Crater in darkness"    | false
 }
 
@@ -236,7 +237,7 @@ fn Review.check_imaging(edit self, flight: Flight, step: Step, clip: Clip, crate
   claim seconds_in(@findings, :glare) == seconds_in(old @findings, :glare)
   claim seconds_in(@findings, :short_gap) == seconds_in(old @findings, :short_gap)
   claim every finding in @findings[old @findings.size..] {
-    finding.fault is :below_horizon | :lagging | :dark and finding.seconds > 0
+    finding.fault is :below_horizon | :too_low | :lagging | :dark and finding.seconds > 0
   }
 
   claim has_fault(@findings, :lagging)
@@ -246,7 +247,9 @@ fn Review.check_imaging(edit self, flight: Flight, step: Step, clip: Clip, crate
   var spoiled = Map<Fault, Finding>()
   for second in step.span.start..step.span.end {
     invariant every fault, finding in spoiled {
-      finding.fault == fault and fault is :below_horizon | :lagging | :dark and finding.seconds > 0
+      finding.fault == fault
+        and fault is :below_horizon | :too_low | :lagging | :dark
+        and finding.seconds > 0
     }
 
     invariant spoiled.has(:lagging)
@@ -277,8 +280,11 @@ fn is_behind(flight: Flight, clip: Clip, second: Int) -> Bool {
 }
 
 fn what_hides(world: World, crater: Crater, second: Int) -> Fault? {
-  claim result is none | some(:below_horizon | :dark)
+  claim result is none | some(:below_horizon | :too_low | :dark)
 
-  if not world.can_see(crater, second) { return :below_horizon }
+  if not world.can_see(crater, second) {
+    return if world.elevation_in(crater, second) > 0.0 { :too_low } else { :below_horizon }
+  }
+
   if world.is_sunlit(crater) { none } else { :dark }
 }

@@ -56,6 +56,30 @@ test "a second is lost if its crater is below the horizon for any of it" (
   expect review.seconds_of(:below_horizon) == lost.count(it => it)
 }
 
+test "a second is too low if the craft is up, but not above the least elevation for all of it" (
+  mission: Mission,
+  crater: Crater,
+) {
+  set_time_limit(120s)
+  review = review_of([imaging(1, crater, 0, 6000)], Mission { ..mission, orbits: 1 })
+  is_low = List.filled_by(6000, second => {
+    times = [0.0, 0.5, 1.0].map(share => F64(second) + share)
+    times.all(time => is_crater_in_view(mission, crater, time))
+      and not times.all(time => is_crater_in_view(mission, crater, time, mission.least_elevation))
+  })
+
+  expect review.seconds_of(:too_low) == is_low.count(it => it)
+}
+
+test "a pass that sinks is too low before it's below the horizon, and brings no warning" {
+  mission = Mission { ..plain, sun_longitude: 0, least_elevation: 10 }
+  review = review_of([imaging(1, :ptolemaeus, 0, 300)], mission)
+
+  // The craft is 10° up when it's 11.38° round from the crater, which is at 39.9 s.
+  expect review.imaging_seconds == 39 and not review.has_serious_fault()
+  expect review.lines() == ["39: Too low in the sky for 151 s", "190: Below the horizon for 110 s"]
+}
+
 test "a crater on the night side isn't imaged" {
   review = review_of([imaging(1, :ptolemaeus, 0, 100)])
   expect review.imaging_seconds == 0 and review.lines() == ["0: Crater in darkness for 100 s"]

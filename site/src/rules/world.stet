@@ -89,10 +89,19 @@ pub fn World.is_in_shadow(self, second: Int) -> Bool {
   moon.hides(@orbit.position(second), @sun.up)
 }
 
-// Whether a crater is in view for all of the second that starts here. It can't set and rise in one.
-pub fn World.can_see(self, crater: Crater, second: Int) -> Bool {
+// The least that the craft is above a crater's horizon, in the second that starts here. A pass
+// climbs and then sinks, so that's at one end of the second.
+pub fn World.elevation_in(self, crater: Crater, second: Int) -> F64 {
   site = crater.position()
-  [second, second + 1].all(instant => moon.elevation(@orbit.position(instant), site) > 0.0)
+  min(
+    moon.elevation(@orbit.position(second), site),
+    moon.elevation(@orbit.position(second + 1), site),
+  )
+}
+
+// Whether a crater is in view, with the craft above the least elevation, for all of a second.
+pub fn World.can_see(self, crater: Crater, second: Int) -> Bool {
+  @elevation_in(crater, second) > F64(@mission.least_elevation)
 }
 
 pub fn World.is_sunlit(self, crater: Crater) -> Bool { crater.position().dot(@sun.up) > 0.0 }

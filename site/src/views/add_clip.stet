@@ -26,10 +26,15 @@ fn peak(crater: Crater) -> Int {
   planner.world.orbit.highest_elevation(crater.position()).ceil().to_int_clamped()
 }
 
-fn is_worth_imaging(crater: Crater) -> Bool { peak(crater) > 0 and planner.world.is_sunlit(crater) }
+fn is_high_enough(crater: Crater) -> Bool { peak(crater) > planner.world.mission.least_elevation }
+
+fn is_worth_imaging(crater: Crater) -> Bool {
+  is_high_enough(crater) and planner.world.is_sunlit(crater)
+}
 
 fn prospect(crater: Crater) -> Text {
   if peak(crater) <= 0 { return "never in view" }
+  if not is_high_enough(crater) { return "too low, {peak(crater)}° pass" }
   if planner.world.is_sunlit(crater) { "sunlit, {peak(crater)}° pass" } else { "in darkness" }
 }
 

@@ -1,6 +1,7 @@
 import test_tabs { css, open_tab }
 import ../rules/helpers { downlink, plan_of }
-import ./page_helpers { block, open_plan }
+import ../rules/mission { Mission }
+import ./page_helpers { block, open_plan, open_sample }
 
 with test_tabs
 
@@ -42,4 +43,11 @@ test "Backspace, while typing a crater's name in the menu, deletes no clip" {
   tab.click("Add crater")
   for key in ["p", "backspace"] { tab.press(key) }
   expect tab.count(css(".clip")) == 6
+}
+
+test "the menu says which craters never get above the least elevation" {
+  tab = open_sample(Mission { least_elevation: 30 })
+  tab.click("Add crater")
+  expect tab.texts(css("[role=menuitem]", showing: "Gassendi")) == ["Gassendi too low, 26° pass"]
+  expect not tab.texts(css("[role=menuitem] .good")).any(it => it.contains("too low"))
 }

@@ -1,7 +1,8 @@
 import test_tabs { css, open_tab }
 import ../rules/clip { Detour }
 import ../rules/helpers { downlink, plan_of, rolled }
-import ./page_helpers { block, open_plan }
+import ../rules/mission { Mission }
+import ./page_helpers { block, open_plan, open_sample }
 
 with test_tabs
 
@@ -51,4 +52,14 @@ test "a fault that only wastes time is still listed, in place of the all-clear" 
   tab = open_plan(plan_of([downlink(1, 2000, 3000)]))
   expect tab.texts(css(".findings strong")) == ["Earth behind the Moon for 861 s"]
   expect tab.count(css(".all-clear, .findings .serious")) == 0
+}
+
+test "imaging, the in-view band and a trim all go by the least elevation" {
+  tab = open_sample(Mission { least_elevation: 30 })
+  expect tab.texts(css(".totals dd"))[2] == "53 min 21 s"
+  tab.click(block("Plato"))
+  expect tab.texts(css(".findings strong")) == ["Too low in the sky for 493 s"]
+  expect tab.is_visible(css("[aria-label='Plato in view, 0:15:10 – 0:30:17']"))
+  tab.click("Trim to what's in view")
+  expect tab.is_visible("Plato, 0:15:10 – 0:30:17") and tab.count(css(".findings li")) == 0
 }

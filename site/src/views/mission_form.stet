@@ -9,6 +9,7 @@ live mission = planner.settled.mission
 pub view MissionForm() {
   <OrbitFields/>
   <CraftFields/>
+  <PictureFields/>
   <SkyFields/>
 }
 
@@ -82,6 +83,19 @@ view CraftFields() {
     />
     "Lift the keep-out in the Moon's shadow"
   </label>
+}
+
+view PictureFields() {
+  <h2>"Pictures"</h2>
+  <div class="fields">
+    <NumberField
+      label="Least elevation (°)"
+      number={@mission.least_elevation}
+      low={0}
+      high={80}
+      on.set={set(Mission { ..@mission, least_elevation: value })}
+    />
+  </div>
 }
 
 view SkyFields() {

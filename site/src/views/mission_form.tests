@@ -18,6 +18,7 @@ test "each field sets its own part of the mission" {
     ("Ascending node (°E)", "-20"),
     ("Rate limit (°/s)", "1.25"),
     ("Sun keep-out (°)", "40"),
+    ("Least elevation (°)", "12"),
     ("Sun longitude (°E)", "70"),
     ("Sun latitude (°N)", "-1"),
     ("Earth longitude (°E)", "7"),
@@ -40,6 +41,7 @@ test "each field sets its own part of the mission" {
     earth_longitude: 7,
     earth_latitude: -6,
     trusts_shadow: true,
+    least_elevation: 12,
   }
 }
 

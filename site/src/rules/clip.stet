@@ -15,7 +15,7 @@ pub Target is Json
 pub data Detour is Json { sun_angle: SunAngle, bearing: Bearing }
 
 // `roll` is about the instrument that's aimed. `detour` belongs to the turn that leads to this
-// clip.
+// clip. `is_urgent` sends a crater's pictures before all others, and means nothing for a downlink.
 pub data Clip is Json {
   key id: Int,
   target: Target,
@@ -23,6 +23,7 @@ pub data Clip is Json {
   end: Second,
   roll: Bearing = 0,
   detour: Detour? = none,
+  is_urgent: Bool = false,
 } where start < end
 
 pub fn Target.label(self) -> Text {

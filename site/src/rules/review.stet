@@ -3,6 +3,7 @@ import ./clip { Clip }
 import ./contact
 import ./flight { Activity, Flight, Step, missing_in, start_of }
 import ./moon { Crater }
+import ./recorder { Recorder }
 import ./spans { Span }
 import ./sunlight
 import ./turn { Turn }
@@ -28,7 +29,8 @@ pub data Review {
   shadows: List<Span>,
   blackouts: List<Span>,
   contacts: List<Span>,
-  imaging_seconds: Int = 0,
+  imaging: List<Span> = [],
+  recorder: Recorder,
   findings: List<Finding> = [],
 }
 
@@ -90,6 +92,7 @@ pub fn Review.new(flight: Flight) -> Review {
     shadows: sunlight.shadows(flight),
     blackouts: contact.blackouts(flight),
     contacts: contact.contacts(flight, contact.downlinks(flight)),
+    recorder: Recorder(flight.world.mission),
   }
 
   for place, step in flight.steps {
@@ -111,6 +114,7 @@ pub fn Review.new(flight: Flight) -> Review {
 
   proof is_found_if_timed(review.findings, :glare)
   proof spans.some_second_is_covered(review.glare, flight.seconds())
+  review.recorder.run(flight.steps, review.imaging, review.contacts)
   review
 }
 
@@ -262,7 +266,7 @@ fn Review.check_imaging(edit self, flight: Flight, step: Step, clip: Clip, crate
     if what_hides(flight.world, crater, second) is some(fault) {
       add_second(edit spoiled, fault, second, step)
     } else if not is_lagging {
-      @imaging_seconds += 1
+      spans.add_second(edit @imaging, second)
     }
   }
 

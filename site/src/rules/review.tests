@@ -39,7 +39,7 @@ test "a downlink is told how much of it the Moon hides" {
 test "a crater counts as imaged only until it sets" {
   // Ptolemaeus is 9.2° behind the start, and sets 18.91° after it's passed, which is at 190.6 s.
   review = review_of([imaging(1, :ptolemaeus, 0, 300)], Mission { ..plain, sun_longitude: 0 })
-  expect review.imaging_seconds == 190
+  expect spans.total(review.imaging) == 190
   expect review.lines() == ["190: Below the horizon for 110 s"]
 }
 
@@ -76,13 +76,13 @@ test "a pass that sinks is too low before it's below the horizon, and brings no 
   review = review_of([imaging(1, :ptolemaeus, 0, 300)], mission)
 
   // The craft is 10° up when it's 11.38° round from the crater, which is at 39.9 s.
-  expect review.imaging_seconds == 39 and not review.has_serious_fault()
+  expect spans.total(review.imaging) == 39 and not review.has_serious_fault()
   expect review.lines() == ["39: Too low in the sky for 151 s", "190: Below the horizon for 110 s"]
 }
 
 test "a crater on the night side isn't imaged" {
   review = review_of([imaging(1, :ptolemaeus, 0, 100)])
-  expect review.imaging_seconds == 0 and review.lines() == ["0: Crater in darkness for 100 s"]
+  expect spans.total(review.imaging) == 0 and review.lines() == ["0: Crater in darkness for 100 s"]
 }
 
 test "a low pass outruns a slow craft" {
@@ -91,7 +91,7 @@ test "a low pass outruns a slow craft" {
   expect review_of(pass).seconds_of(:lagging) == 0
   slow = review_of(pass, Mission { ..plain, turn_rate: 0.5 })
   expect slow.seconds_of(:lagging) > 100
-  expect slow.imaging_seconds == 500 - slow.seconds_of(:lagging)
+  expect spans.total(slow.imaging) == 500 - slow.seconds_of(:lagging)
 }
 
 test "a clip that's too fast to track is a serious fault, even below the horizon" {
@@ -105,7 +105,7 @@ test "a clip that's too fast to track is a serious fault, even below the horizon
 test "a camera that falls behind in a clip's last second is caught" {
   // Peary is straight below, going by at 0.94° a second.
   review = review_of([imaging(1, :peary, 1742, 1743)], Mission { ..plain, turn_rate: 0.05 })
-  expect review.lines() == ["1742: Too fast to track for 1 s"] and review.imaging_seconds == 0
+  expect review.lines() == ["1742: Too fast to track for 1 s"] and spans.total(review.imaging) == 0
 }
 
 test "the findings leave out no sunlit or missing second" (

@@ -45,15 +45,19 @@ pub fn flagged(flags: [Bool]) -> List<Span> {
 
   var runs = List<Span>()
   for second, is_set in flags {
-    if not is_set { continue }
-    if runs.last() is some(last) and last.end == second {
-      runs[runs.size - 1].end = second + 1
-    } else {
-      runs.push(Span { start: second, end: second + 1 })
-    }
+    if is_set { add_second(edit runs, second) }
   }
 
   runs
+}
+
+// Adds a second that comes after all of the runs.
+pub fn add_second(edit runs: List<Span>, second: Size) {
+  if runs.last() is some(last) and last.end == second {
+    runs[runs.size - 1].end = second + 1
+  } else {
+    runs.push(Span { start: second, end: second + 1 })
+  }
 }
 
 // The parts of `spans` that fall inside `window`.

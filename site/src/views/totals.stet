@@ -9,7 +9,7 @@ pub view Totals() {
   <dl class="totals">
     <div><dt>"Sun in camera"</dt><dd class={tone(glare)}>"{glare} s"</dd></div>
     <div><dt>"Missing"</dt><dd class={tone(missing)}>"{missing} s"</dd></div>
-    <div><dt>"Imaging"</dt><dd>{clock.show_length(planner.review.imaging_seconds)}</dd></div>
+    <div><dt>"Imaging"</dt><dd>{clock.show_length(spans.total(planner.review.imaging))}</dd></div>
     <div><dt>"Contact"</dt><dd>{clock.show_length(spans.total(planner.review.contacts))}</dd></div>
   </dl>
 }

@@ -8,6 +8,7 @@
   --antenna: #62dba0;
   --turn: #b5a1ff;
   --sun: #ffcd5c;
+  --recorder: #f2a2d4;
   --fault: #ff6b72;
   --space: #05070d;
   --panel: #0d121c;
@@ -32,7 +33,7 @@ body { background: var(--panel); color: var(--ink); font-variant-numeric: tabula
     / minmax(0, 1.65fr) minmax(0, 1fr) 340px;
   gap: 1px;
   height: 100dvh;
-  min-height: 690px;
+  min-height: 734px;
   background: var(--rule);
 }
 
@@ -88,6 +89,6 @@ dialog > * + *, dialog > .hint { margin-top: 12px; }
 
 @media (width < 640px) {
   .desk { grid-template: "header" auto "globe" 330px "timeline" auto "side" auto "sky" 440px / minmax(0, 1fr); }
-  .totals { justify-content: space-between; gap: 10px; width: 100%; }
+  .totals { flex-wrap: wrap; justify-content: space-between; gap: 4px 10px; width: 100%; }
   .totals dd { font-size: 14px; }
 }

@@ -43,6 +43,18 @@ pub fn Recorder.during(self, span: Span) -> Tally {
   }
 }
 
+// The seconds that lose pictures.
+pub fn Recorder.losses(self) -> List<Span> {
+  spans.flagged(List.filled_by(@seconds(), i => @tallies[i + 1].lost > @tallies[i].lost))
+}
+
+// The most that's aboard at any instant of a span, including both its ends.
+pub fn Recorder.fullest(self, span: Span) -> Int {
+  var fullest = 0
+  for second in span.start..=span.end { fullest = max(fullest, @tallies[second].aboard) }
+  fullest
+}
+
 // When the last of what was stored was sent, if it was.
 pub fn Batch.finished(self) -> Size? {
   if @tally.aboard == 0 { @sent_by } else { none }

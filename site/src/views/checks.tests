@@ -23,7 +23,8 @@ test "three clicks mend the sample" {
   tab.click("Start 244 s later")
   tab.click("Trim to what's in view")
   tab.click("Add a detour")
-  expect tab.texts(css(".totals dd")) == ["0 s", "0 s", "81 min 40 s", "36 min 13 s"]
+  expect tab.texts(css(".totals dd"))
+    == ["0 s", "0 s", "81 min 40 s", "36 min 13 s", "36,000 of 49,000 Mbit"]
   expect tab.is_visible("Earth, 0:45:44 – 0:58:37")
   tab.click("Checks")
   expect tab.has_text(css(".all-clear"), "Each of the 18,993 seconds was checked.")

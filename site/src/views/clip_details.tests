@@ -15,7 +15,7 @@ test "a clip's start, length and target can be typed" {
   enter(tab, "Length (s)", "600")
   tab.type("Target", "Earth")
   expect tab.is_visible("Earth, 1:50:00 – 2:00:00")
-  expect tab.texts(css(".totals dd"))[2..] == ["65 min", "46 min 13 s"]
+  expect tab.texts(css(".totals dd"))[2..] == ["65 min", "46 min 13 s", "26,000 of 39,000 Mbit"]
 }
 
 test "a time that can't be used is explained, and changes nothing" {

@@ -74,3 +74,26 @@ pub view EarthLane() {
     <Bands spans={planner.review.contacts} kind="contact" label="Contact"/>
   </div>
 }
+
+// The top of this graph is a full recorder.
+pub view RecorderLane(zoom: Int) {
+  live losses = planner.review.recorder.losses()
+  live line = graph.points(planner.flight.seconds(), columns * zoom, span => {
+    recorder = planner.review.recorder
+    100.0 - F64(recorder.fullest(span)) / F64(recorder.mission.recorder) * 100.0
+  })
+
+  <div class="lane recorder-lane">
+    <Bands spans={@losses} kind="loss" label="Pictures lost"/>
+    <svg
+      viewBox="0 0 {planner.seconds} 100"
+      preserveAspectRatio="none"
+      role="img"
+      aria-label="How full the recorder is"
+    >
+      <line x2={planner.seconds}/>
+      <polygon points="0,100 {@line}{planner.flight.seconds()},100"/>
+      <polyline points={@line}/>
+    </svg>
+  </div>
+}

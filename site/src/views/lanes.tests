@@ -77,3 +77,16 @@ test "the keyboard can read a blackout's times" {
   wait(1s)
   expect tab.texts(role(:tooltip)) == ["Behind the Moon, 0:35:39 – 1:22:08"]
 }
+
+test "the Recorder lane draws the fill, and marks the seconds that lose pictures" {
+  tab = page_helpers.open_sample(Mission { recorder: 20_000 })
+  expect_drawn(tab, ".loss", [(10_300.0, 10_500.0)])
+  points = graph_of(tab, ".recorder-lane")
+  expect points.size == 700
+  for (x, y) in points {
+    if x < 580.0 or 3500.0 < x < 7580.0 { expect y == 100.0 }
+    if 2000.0 < x < 2770.0 { expect y == 30.0 }
+    if 10_300.0 < x < 11_520.0 { expect y == 0.0 }
+    if x > 18_300.0 { expect y == 35.0 }
+  }
+}

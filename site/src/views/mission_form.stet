@@ -89,6 +89,34 @@ view PictureFields() {
   <h2>"Pictures"</h2>
   <div class="fields">
     <NumberField
+      label="Recorder (Mbit)"
+      number={@mission.recorder}
+      low={100}
+      high={1_000_000}
+      on.set={set(Mission { ..@mission, recorder: value })}
+    />
+    <NumberField
+      label="Camera rate (Mbit/s)"
+      number={@mission.camera_rate}
+      low={1}
+      high={1000}
+      on.set={set(Mission { ..@mission, camera_rate: value })}
+    />
+    <NumberField
+      label="Downlink rate (Mbit/s)"
+      number={@mission.downlink_rate}
+      low={1}
+      high={1000}
+      on.set={set(Mission { ..@mission, downlink_rate: value })}
+    />
+    <NumberField
+      label="Lock-on (s)"
+      number={@mission.lock_on}
+      low={0}
+      high={600}
+      on.set={set(Mission { ..@mission, lock_on: value })}
+    />
+    <NumberField
       label="Least elevation (°)"
       number={@mission.least_elevation}
       low={0}

@@ -18,6 +18,10 @@ test "each field sets its own part of the mission" {
     ("Ascending node (°E)", "-20"),
     ("Rate limit (°/s)", "1.25"),
     ("Sun keep-out (°)", "40"),
+    ("Recorder (Mbit)", "15005"),
+    ("Camera rate (Mbit/s)", "8"),
+    ("Downlink rate (Mbit/s)", "9"),
+    ("Lock-on (s)", "11"),
     ("Least elevation (°)", "12"),
     ("Sun longitude (°E)", "70"),
     ("Sun latitude (°N)", "-1"),
@@ -41,6 +45,10 @@ test "each field sets its own part of the mission" {
     earth_longitude: 7,
     earth_latitude: -6,
     trusts_shadow: true,
+    recorder: 15_005,
+    camera_rate: 8,
+    downlink_rate: 9,
+    lock_on: 11,
     least_elevation: 12,
   }
 }
@@ -70,6 +78,7 @@ test "a value that's out of range or blank is never used" {
 }
 
 test "the mission takes both ends of the range that each field offers" {
+  set_time_limit(120s)
   tab = open_form()
   for label in tab.texts(css(".fields label:has([min])")) {
     for bound in ["max", "min"] {

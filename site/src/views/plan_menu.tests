@@ -20,7 +20,7 @@ test "a plan that's saved and cleared comes back from its file" {
   detoured = saved_plan(tab)
   choose(tab, "Save to a file")
   choose(tab, "Clear the timeline")
-  expect tab.texts(css(".totals dd")) == ["0 s", "0 s", "0 s", "0 s"]
+  expect tab.texts(css(".totals dd")) == ["0 s", "0 s", "0 s", "0 s", "0 of 0 Mbit"]
   open_file(tab, tab.downloads()[0].text())
   expect saved_plan(tab) == detoured and tab.count(css("dialog")) == 0
   choose(tab, "Load the sample")
@@ -35,6 +35,45 @@ test "a file with an impossible mission changes nothing" {
   expect tab.has_text(css("dialog"), "That isn't a plan")
   tab.click("Cancel")
   expect tab.is_disabled("Undo")
+}
+
+test "a file with a recorder or a least elevation out of range is refused" {
+  tab = open_tab("/")
+  for (field, wrong) in [
+    (`"least_elevation":0`, `"least_elevation":81`),
+    (`"recorder":30000`, `"recorder":99`),
+  ] {
+    open_file(tab, json.encode(sample.plan()).replace(field, wrong))
+    expect tab.has_text(css("dialog"), "That isn't a plan")
+    tab.click("Cancel")
+  }
+
+  expect tab.is_disabled("Undo")
+}
+
+// The sample, as the page saved it before it had a recorder.
+const older_file = `{"mission":{"altitude":500,"inclination":80,"node_longitude":-15,"orbits":2,`
+  + `"sun_latitude":1,"sun_longitude":55,"earth_latitude":0,"earth_longitude":0,"turn_rate":0.20,`
+  + `"keep_out":35,"trusts_shadow":false},"schedule":{"clips":[`
+  + `{"id":1,"target":{"crater":"plato"},"start":600,"end":2000,"roll":0},`
+  + `{"id":2,"target":"earth","start":2500,"end":3900,"roll":-90},`
+  + `{"id":3,"target":{"crater":"tycho"},"start":7600,"end":8600,"roll":0},`
+  + `{"id":4,"target":{"crater":"copernicus"},"start":9300,"end":10500,"roll":0},`
+  + `{"id":5,"target":"earth","start":11500,"end":12900,"roll":150},`
+  + `{"id":6,"target":{"crater":"clavius"},"start":17000,"end":18300,"roll":0}]}}`
+
+test "an older plan takes the defaults, from a file or from the browser" {
+  tab = open_tab("/")
+  choose(tab, "Clear the timeline")
+  open_file(tab, older_file)
+  expect saved_plan(tab) == sample.plan()
+  tab.store(:local, "plan", older_file)
+  tab.reload()
+
+  // A plan that couldn't be read would show the sample too, but with a notice.
+  expect tab.count(css(".toast")) == 0
+  expect tab.texts(css(".totals dd"))
+    == ["339 s", "244 s", "81 min 40 s", "36 min 13 s", "36,000 of 49,000 Mbit"]
 }
 
 test "a file with a misspelled field is refused, and not opened with that field's default" {

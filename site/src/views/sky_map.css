@@ -23,7 +23,7 @@ svg { width: 100cqmin; overflow: visible; font-size: 13px; text-anchor: middle; 
 .camera { fill: var(--camera); stroke: white; stroke-width: 2; }
 .camera.blinded { fill: var(--fault); }
 
-.readouts { display: grid; grid-template-columns: repeat(3, 1fr); text-align: center; }
+.readouts { display: grid; grid-template-columns: 1.1fr 0.9fr 0.9fr 1.3fr; text-align: center; white-space: nowrap; }
 .readouts dd { font-weight: 600; }
 
 .steering { cursor: crosshair; touch-action: none; }

@@ -109,6 +109,7 @@ view Pointing() {
 
 view Readouts() {
   sun_angle = sunlight.show_angle(planner.world.sun_angle(@attitude))
+  aboard = planner.review.recorder.tallies[playback.second].aboard
 
   <dl class="readouts">
     <div><dt>"Camera to Sun"</dt><dd class.bad={@is_blinded}>"{sun_angle}°"</dd></div>
@@ -125,5 +126,6 @@ view Readouts() {
         <dd>"In view"</dd>
       }
     </div>
+    <div><dt>"Aboard"</dt><dd>"{aboard.with_commas()} Mbit"</dd></div>
   </dl>
 }

@@ -8,10 +8,10 @@ test "the readouts follow the playhead" {
   expect tab.texts(css(".sky h2, .readouts dd"))[..2] == ["Image Plato", "120.9°"]
   tab.type("Time", "12000")
   expect tab.texts(css(".sky h2, .readouts dd"))
-    == ["Downlink to Earth", "66.7°", "0.00°/s", "In contact"]
+    == ["Downlink to Earth", "66.7°", "0.00°/s", "In contact", "12,600 Mbit"]
   tab.type("Time", "13250")
   expect tab.texts(css(".sky h2, .readouts dd"))
-    == ["Turn to Clavius", "16.2°", "0.20°/s", "Hidden"]
+    == ["Turn to Clavius", "16.2°", "0.20°/s", "Hidden", "0 Mbit"]
 }
 
 test "in its missing seconds, a downlink is still turning and has no contact" {
@@ -55,6 +55,14 @@ test "the readouts change at the very second that a turn starts or ends, or Eart
     (12_900, "0.20°/s", "In view"),
   ] {
     tab.type("Time", "{second}")
-    expect tab.texts(css(".readouts dd"))[1..] == [rate, earth]
+    expect tab.texts(css(".readouts dd"))[1..3] == [rate, earth]
+  }
+}
+
+test "scrubbing shows the amount aboard at that instant" {
+  tab = open_tab("/")
+  for (second, aboard) in [(0, "0"), (2774, "14,000"), (2775, "13,980"), (18_993, "13,000")] {
+    tab.type("Time", "{second}")
+    expect tab.texts(css(".readouts div"))[3] == "Aboard {aboard} Mbit"
   }
 }

@@ -1,5 +1,5 @@
 .timeline {
-  --lanes: 36px 82px 62px 42px 32px;
+  --lanes: 36px 82px 62px 42px 32px 44px;
   grid-area: timeline;
   display: grid;
   grid-template-columns: auto minmax(0, 1fr);

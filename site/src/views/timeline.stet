@@ -5,7 +5,7 @@ import ../state/planner
 import ../state/playback { Speed }
 import ./add_clip { AddClip }
 import ./icon_button { IconButton }
-import ./lanes { EarthLane, RateLane, SunLane, percent }
+import ./lanes { EarthLane, RateLane, RecorderLane, SunLane, percent }
 import ./pointing_lane { PointingLane }
 
 const closest_zoom = 16
@@ -75,6 +75,7 @@ view LaneNames() {
     <div>"Sun angle" <small>"keep-out {mission.keep_out}°"</small></div>
     <div>"Turn rate" <small>"limit {mission.turn_rate}°/s"</small></div>
     <div>"Earth link"</div>
+    <div>"Recorder" <small>"{mission.recorder.with_commas()} Mbit"</small></div>
   </div>
 }
 
@@ -110,6 +111,7 @@ view Sheet() {
     <SunLane zoom={@zoom}/>
     <RateLane zoom={@zoom}/>
     <EarthLane/>
+    <RecorderLane zoom={@zoom}/>
     <div id="playhead" style.left="{percent(playback.second)}%"></div>
   </div>
 }

@@ -37,6 +37,7 @@ pub fn Clip.title(self) -> Text {
   if @target is :earth { "Downlink to Earth" } else { "Image {@target.label()}" }
 }
 
+pub fn Clip.has_urgent_pictures(self) -> Bool { @is_urgent and @target is :crater(_) }
 pub fn Clip.span(self) -> Span { Span { start: @start, end: @end } }
 
 // Returns none if no clip could have these times.

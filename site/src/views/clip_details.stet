@@ -1,8 +1,9 @@
 import icons { Icon }
-import ../rules/clip { Clip }
+import ../rules/clip { Clip, Target }
 import ../rules/clock
 import ../rules/mission { Bearing }
 import ../rules/moon { Crater }
+import ../rules/recorder { Batch }
 import ../state/planner
 import ../state/selection
 import ./checks { Findings }
@@ -39,7 +40,49 @@ pub view ClipDetails(clip: Clip) {
     </label>
     <Times clip={clip}/>
   </div>
+  if crater is none { <Deliveries downlink={clip}/> } else { <Pictures clip={clip}/> }
   <Findings findings={planner.review.findings.filter(finding => finding.concerns(clip))}/>
+}
+
+view Pictures(clip: Clip) {
+  batch = planner.review.recorder.batch_of(clip.id) else Batch { clip }
+
+  <label class="hint">
+    <input
+      type="checkbox"
+      role="switch"
+      checked={clip.is_urgent}
+      on.change={planner.put(Clip { ..clip, is_urgent: checked })}
+    />
+    "Urgent: send these pictures first"
+  </label>
+  <dl class="amounts">
+    <Amount label="Taken" mbit={batch.tally.taken}/>
+    <Amount label="Lost" mbit={batch.tally.lost}/>
+    <Amount label="Sent" mbit={batch.tally.sent}/>
+    <Amount label="Left aboard" mbit={batch.tally.aboard}/>
+    if batch.finished() is some(second) {
+      <div><dt>"Sending finished"</dt><dd>{clock.show(second)}</dd></div>
+    }
+  </dl>
+}
+
+view Deliveries(downlink: Clip) {
+  deliveries = planner.review.recorder.deliveries.filter(it => it.downlink == downlink.id)
+
+  <p class="hint">
+    if deliveries.is_empty() { "This downlink sends nothing." } else { "This downlink sends:" }
+  </p>
+  <dl class="amounts">
+    for delivery in deliveries key delivery.source.id {
+      source = delivery.source
+      <Amount label="{source.target.label()}, {clock.show(source.start)}" mbit={delivery.mbit}/>
+    }
+  </dl>
+}
+
+view Amount(label: Str, mbit: Int) {
+  <div><dt>{label}</dt><dd>"{mbit.with_commas()} Mbit"</dd></div>
 }
 
 view Times(clip: Clip) {
@@ -76,7 +119,8 @@ fn try_times(clip: Clip, typed_start: Int?, length: Int) -> Text? {
 }
 
 fn retarget(clip: Clip, crater: Crater?) {
-  planner.put(Clip { ..clip, target: if crater is some(it) { :crater(it) } else { :earth } })
+  target: Target = if crater is some(it) { :crater(it) } else { :earth }
+  planner.put(Clip { ..clip, target, is_urgent: clip.has_urgent_pictures() and crater is not none })
 }
 
 // Sliding is a drag, so the pictures follow it and it's undone in one step.

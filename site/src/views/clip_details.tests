@@ -1,5 +1,6 @@
 import test_tabs { BrowserTab, css, open_tab }
-import ./page_helpers { block, enter, saved_plan }
+import ../rules/mission { Mission }
+import ./page_helpers { block, enter, open_sample, saved_plan }
 
 with test_tabs
 
@@ -59,4 +60,58 @@ test "deleting a clip joins its neighbors with a new turn, but Delete in a field
   expect tab.count(css(".clip")) == 6
   tab.click("Delete")
   expect tab.count(css(".clip")) == 5 and tab.is_visible(block("Turn to Tycho, 0:33:20"))
+}
+
+fn amounts_of(tab: BrowserTab, label: Str) -> List<Text> {
+  tab.click(block(label))
+  tab.texts(css(".amounts div"))
+}
+
+test "a crater's details say what became of its pictures, and when sending finished" {
+  tab = open_sample(Mission { recorder: 15_005 })
+  expect amounts_of(tab, "Copernicus") == [
+    "Taken 12,000 Mbit",
+    "Lost 6,995 Mbit",
+    "Sent 5,005 Mbit",
+    "Left aboard 0 Mbit",
+    "Sending finished 3:24:41",
+  ]
+  expect amounts_of(tab, "Clavius")
+    == ["Taken 13,000 Mbit", "Lost 0 Mbit", "Sent 0 Mbit", "Left aboard 13,000 Mbit"]
+}
+
+test "clips that take or send nothing say so" {
+  tab = open_clip("Plato")
+  tab.type("Target", "Langrenus")
+  expect tab.texts(css(".amounts dd")) == ["0 Mbit", "0 Mbit", "0 Mbit", "0 Mbit"]
+  expect amounts_of(tab, "Earth, 0:41:40").is_empty()
+  expect tab.is_visible("This downlink sends nothing.")
+}
+
+const urgent_switch = "Urgent: send these pictures first"
+
+test "an urgent clip is marked, goes first, and stays urgent after a reload" {
+  set_time_limit(120s)
+  tab = open_sample(Mission { downlink_rate: 10 })
+  expect amounts_of(tab, "Earth, 0:41:40") == ["Plato, 0:10:00 7,430 Mbit"]
+  expect amounts_of(tab, "Earth, 3:11:40")
+    == ["Plato, 0:10:00 6,570 Mbit", "Tycho, 2:06:40 7,130 Mbit"]
+  expect not tab.is_visible(urgent_switch) and tab.count(css(".urgent")) == 0
+  tab.click(block("Copernicus"))
+  tab.click(urgent_switch)
+  tab.reload()
+  expect tab.name_of(css(".urgent")) == "Copernicus, 2:35:00 – 2:55:00, urgent"
+  expect amounts_of(tab, "Earth, 3:11:40")
+    == ["Copernicus, 2:35:00 12,000 Mbit", "Plato, 0:10:00 1,700 Mbit"]
+  expect amounts_of(tab, "Copernicus")[4] == "Sending finished 3:32:10"
+  expect tab.is_checked(urgent_switch)
+}
+
+test "the urgent mark stays for another crater, and goes if the clip becomes a downlink" {
+  tab = open_clip("Tycho")
+  tab.click(urgent_switch)
+  tab.type("Target", "Clavius")
+  expect tab.count(css(".urgent")) == 1
+  tab.type("Target", "Earth")
+  expect tab.count(css(".urgent")) == 0 and saved_plan(tab).schedule.get(3)?.is_urgent == false
 }

@@ -1,5 +1,5 @@
 import test_tabs { BrowserTab, css, open_tab }
-import ./page_helpers { saved_plan }
+import ./page_helpers { block, saved_plan }
 
 with test_tabs
 
@@ -27,6 +27,16 @@ test "a plan that's saved and cleared comes back from its file" {
   expect saved_plan(tab) == sample.plan()
   tab.click("Undo")
   expect saved_plan(tab) == detoured
+}
+
+test "an urgent mark comes back from a file" {
+  tab = open_tab("/")
+  tab.click(block("Copernicus"))
+  tab.click("Urgent: send these pictures first")
+  choose(tab, "Save to a file")
+  choose(tab, "Clear the timeline")
+  open_file(tab, tab.downloads()[0].text())
+  expect tab.texts(css(".urgent strong")) == ["Copernicus"]
 }
 
 test "a file with an impossible mission changes nothing" {

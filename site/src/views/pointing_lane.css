@@ -28,6 +28,8 @@
 [aria-pressed="true"] { outline: 2px solid white; outline-offset: 0; }
 
 .clip.downlink { --color: var(--antenna); }
+.clip.urgent { box-shadow: inset 0 4px var(--sun), inset 0 0 0 1px var(--color); }
+.clip :global(svg) { width: 10px; height: 10px; margin-right: 2px; color: var(--sun); fill: currentColor; }
 .clip strong, .clip small { overflow: hidden; font-size: 11px; text-overflow: ellipsis; white-space: nowrap; }
 .clip small { color: var(--color); }
 

@@ -1,3 +1,4 @@
+import icons { Icon }
 import page
 import ../rules/clip { Clip }
 import ../rules/clock
@@ -56,12 +57,15 @@ view ClipBlock(clip: Clip) {
     @hold = Hold { ..held, has_moved: true }
   }
 
+  is_urgent = clip.has_urgent_pictures()
+
   <button
     class="plain clip"
     class.downlink={clip.target is :earth}
+    class.urgent={is_urgent}
     style.left="{percent(clip.start)}%"
     style.width="{percent(clip.span().seconds())}%"
-    aria-label="{clip.target.label()}, {clock.show_span(clip.span())}"
+    aria-label="{clip.target.label()}, {clock.show_span(clip.span())}{if is_urgent { ", urgent" } else { "" }}"
     aria-pressed={selection.clip?.id == clip.id}
     on.pointerdown={press(event)}
     on.pointermove={move(event)}
@@ -75,7 +79,7 @@ view ClipBlock(clip: Clip) {
     }
     on.click={selection.select_clip(clip)}
   >
-    <strong>{clip.target.label()}</strong>
+    <strong>if is_urgent { <Icon name={icons.flag}/> } {clip.target.label()}</strong>
     <small>"{clip.span().seconds()} s"</small>
   </button>
 }

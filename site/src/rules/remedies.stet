@@ -22,6 +22,7 @@ pub fn remedy_for(plan: Plan, finding: Finding) -> Remedy {
     (:lagging, _) =>
       :advice("Fly higher, raise the rate limit, or image before the craft is overhead.")
     (:dark, _) => :advice("Choose a sunlit crater, or move the Sun in the Mission tab.")
+    (:overflow | :left_aboard, _) => :advice("Add a downlink.")
     else => panic("a review finds this fault only in another kind of step")
   }
 }

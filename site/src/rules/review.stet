@@ -9,7 +9,8 @@ import ./sunlight
 import ./turn { Turn }
 import ./world { World }
 
-// A serious fault means that the plan can't be flown as it's drawn. The others only waste time.
+// A serious fault means that the plan can't be flown as it's drawn. The others only waste time or
+// pictures.
 pub table Fault | label: Str              | is_serious: Bool {
   glare         | "Sun in the camera"     | true
   short_gap     | "Gap too short"         | true
@@ -18,10 +19,13 @@ pub table Fault | label: Str              | is_serious: Bool {
   below_horizon | "Below the horizon"     | false
   too_low       | "Too low in the sky"    | false
   dark          | "Crater in darkness"    | false
+  overflow      | "Pictures lost"         | false
+  left_aboard   | "Left aboard"           | false
 }
 
-// A fault that begins at `start`, and takes up some seconds of one step.
-pub data Finding { fault: Fault, start: Size, seconds: Int, step: Step }
+// A fault that begins at `start`, in one step. It takes up some seconds of that step, or else keeps
+// some Mbit of pictures from getting home. What's left aboard is found in the flight's last second.
+pub data Finding { fault: Fault, start: Size, seconds: Int = 0, mbit: Int = 0, step: Step }
 
 // All that the checks say about a flight.
 pub data Review {
@@ -115,7 +119,28 @@ pub fn Review.new(flight: Flight) -> Review {
   proof is_found_if_timed(review.findings, :glare)
   proof spans.some_second_is_covered(review.glare, flight.seconds())
   review.recorder.run(flight.steps, review.imaging, review.contacts)
+  review.findings.append(picture_findings(flight, review.recorder))
   review
+}
+
+fn picture_findings(flight: Flight, recorder: Recorder) -> List<Finding> {
+  var findings = List<Finding>()
+  for batch in recorder.batches {
+    start = batch.first_loss else continue
+    findings.push(Finding {
+      fault: :overflow,
+      start,
+      mbit: batch.tally.lost,
+      step: flight.step_at(start),
+    })
+  }
+
+  (mbit, start) = (recorder.total().aboard, flight.seconds() - 1)
+  if mbit > 0 {
+    findings.push(Finding { fault: :left_aboard, start, mbit, step: flight.step_at(start) })
+  }
+
+  findings
 }
 
 proof fn is_found_if_timed(findings: [Finding], fault: Fault) {
@@ -174,21 +199,23 @@ pub fn Review.seconds_of(self, fault: Fault) -> Int {
 
 // The findings of the step that has this span.
 pub fn Review.findings_in(self, span: Span) -> List<Finding> {
-  @findings.filter(finding => finding.step.span == span)
+  @findings.filter(finding => finding.step.span == span and finding.fault is not :left_aboard)
 }
 
 pub fn Fault.summary(self, seconds: Int) -> Text {
   "{@label} {if self is :short_gap { "by" } else { "for" }} {seconds} s"
 }
 
-pub fn Finding.summary(self) -> Text { @fault.summary(@seconds) }
+pub fn Finding.summary(self) -> Text {
+  if @mbit > 0 { "{@fault.label}: {@mbit.with_commas()} Mbit" } else { @fault.summary(@seconds) }
+}
 
 // A short gap is found in a turn, but it's the clip that loses the time.
 pub fn Finding.concerns(self, clip: Clip) -> Bool {
   match @step.activity {
     :hold => false
     :turn(turn) => @fault is :short_gap and turn.clip.id == clip.id
-    :point(pointed) => pointed.id == clip.id
+    :point(pointed) => @fault is not :left_aboard and pointed.id == clip.id
   }
 }
 
@@ -274,7 +301,7 @@ fn Review.check_imaging(edit self, flight: Flight, step: Step, clip: Clip, crate
 }
 
 fn add_second(edit spoiled: Map<Fault, Finding>, fault: Fault, second: Size, step: Step) {
-  spoiled.get_or_insert(fault, Finding { fault, start: second, seconds: 0, step }).seconds += 1
+  spoiled.get_or_insert(fault, Finding { fault, start: second, step }).seconds += 1
 }
 
 fn is_behind(flight: Flight, clip: Clip, second: Int) -> Bool {

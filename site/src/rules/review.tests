@@ -40,7 +40,7 @@ test "a crater counts as imaged only until it sets" {
   // Ptolemaeus is 9.2° behind the start, and sets 18.91° after it's passed, which is at 190.6 s.
   review = review_of([imaging(1, :ptolemaeus, 0, 300)], Mission { ..plain, sun_longitude: 0 })
   expect spans.total(review.imaging) == 190
-  expect review.lines() == ["190: Below the horizon for 110 s"]
+  expect review.lines() == ["190: Below the horizon for 110 s", "7066: Left aboard: 1,900 Mbit"]
 }
 
 test "a second is lost if its crater is below the horizon for any of it" (
@@ -77,7 +77,11 @@ test "a pass that sinks is too low before it's below the horizon, and brings no 
 
   // The craft is 10° up when it's 11.38° round from the crater, which is at 39.9 s.
   expect spans.total(review.imaging) == 39 and not review.has_serious_fault()
-  expect review.lines() == ["39: Too low in the sky for 151 s", "190: Below the horizon for 110 s"]
+  expect review.lines() == [
+    "39: Too low in the sky for 151 s",
+    "190: Below the horizon for 110 s",
+    "7066: Left aboard: 390 Mbit",
+  ]
 }
 
 test "a crater on the night side isn't imaged" {
@@ -133,4 +137,25 @@ test "in contact, the antenna is on Earth and clear of the Moon's limb" (
       expect antenna.degrees_to(-flight.world.orbit.position(second)) > limb
     }
   }
+}
+
+test "each clip that loses pictures is reported from its first such second, with no warning" {
+  clips = [imaging(1, :plato, 600, 2000), imaging(2, :tycho, 7600, 8600)]
+  one = review_of(clips, Mission { recorder: 15_000 })
+  expect one.lines() == ["7700: Pictures lost: 9,000 Mbit", "18992: Left aboard: 15,000 Mbit"]
+  both = review_of(clips, Mission { recorder: 10_000 })
+  expect both.lines()[..2]
+    == ["1600: Pictures lost: 4,000 Mbit", "7600: Pictures lost: 10,000 Mbit"]
+  expect not one.has_serious_fault() and not both.has_serious_fault()
+}
+
+test "what's left aboard isn't blamed on the clip or the turn that ends the flight" {
+  // The last turn takes 120 s, so the second of these clips is missed altogether.
+  last = rolled(3, each(6900, 7010), 7067, -120)
+  before = rolled(2, 6000, last.start - 10, 0)
+  review =
+    review_of([imaging(1, :peary, 1500, 2000), before, last], Mission { ..plain, downlink_rate: 1 })
+  left = review.findings.last() else panic("pictures are left aboard")
+  expect left.fault is :left_aboard and not left.concerns(last)
+  expect not review.findings_in(left.step.span).any(it => it.fault is :left_aboard)
 }

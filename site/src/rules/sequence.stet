@@ -58,11 +58,12 @@ fn Entry.new(flight: Flight, review: Review, span: Span, take action: Text) -> E
   proved require spans.are_in_order(review.glare), spans.are_in_order(review.contacts)
   claim result.start == span.start and result.end == span.end and agrees_with(result, review)
 
-  // Each leg of a detour lists its own seconds of Sun. Any other finding is listed where it begins.
+  // Each leg of a detour lists its own seconds of Sun. Any other finding is listed where it begins,
+  // with no commas in its number, so that the cell needs no quotes.
   sun_seconds = spans.total(spans.within(review.glare, span))
   var findings = review.findings
     .filter(finding => finding.fault is not :glare and span.has(finding.start))
-    .map(finding => finding.summary())
+    .map(finding => finding.summary().replace(",", ""))
   if sun_seconds > 0 { findings.insert(0, Fault.glare.summary(sun_seconds)) }
   Entry {
     start: span.start,

@@ -45,7 +45,7 @@ pub fn select_turn(turn: Turn) {
 
 // A fault's first second may only end badly, so this goes to the end of that second.
 pub fn select_finding(finding: Finding) {
-  select_step(finding.step)
+  if finding.fault is not :left_aboard { select_step(finding.step) }
   playback.seek(finding.start + 1)
 }
 

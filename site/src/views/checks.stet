@@ -34,7 +34,7 @@ pub view Findings(findings: [Finding]) {
       <li class.serious={finding.fault.is_serious}>
         <button class="plain" on.click={selection.select_finding(finding)}>
           <strong>{finding.summary()}</strong>
-          <small>"{finding.step.title()}, at {clock.show(finding.start)}"</small>
+          <small>{place_of(finding)}</small>
         </button>
 
         // A mended finding gives its place to the next, which a double click mustn't mend too.
@@ -51,6 +51,11 @@ pub view Findings(findings: [Finding]) {
       </li>
     }
   </ul>
+}
+
+fn place_of(finding: Finding) -> Text {
+  if finding.fault is :left_aboard { return "At the end, {clock.show(finding.step.span.end)}" }
+  "{finding.step.title()}, at {clock.show(finding.start)}"
 }
 
 pub view DetourButton(turn: Turn) {

@@ -12,13 +12,14 @@ test "the sample's findings are listed worst first, and each leads to its moment
     "Sun in the camera for 339 s Turn to Clavius, at 3:38:06",
     "Gap too short by 244 s Turn to Earth, at 0:41:40",
     "Earth behind the Moon for 383 s Downlink to Earth, at 0:58:37",
+    "Left aboard: 13,000 Mbit At the end, 5:16:33",
   ]
   tab.click(css(".findings .plain", showing: "Clavius"))
   expect tab.attribute(block("Turn to Clavius"), "aria-pressed") == "true"
   expect tab.count(css(".sky .blinded")) == 1
 }
 
-test "three clicks mend the sample" {
+test "three clicks mend the sample's pointing" {
   tab = open_tab("/")
   tab.click("Start 244 s later")
   tab.click("Trim to what's in view")
@@ -26,14 +27,17 @@ test "three clicks mend the sample" {
   expect tab.texts(css(".totals dd"))
     == ["0 s", "0 s", "81 min 40 s", "36 min 13 s", "36,000 of 49,000 Mbit"]
   expect tab.is_visible("Earth, 0:45:44 – 0:58:37")
-  tab.click("Checks")
+  tab.click("Checks 1")
+  expect tab.texts(css(".findings strong")) == ["Left aboard: 13,000 Mbit"]
+  tab.click(block("Clavius"))
+  tab.click("Delete")
   expect tab.has_text(css(".all-clear"), "Each of the 18,993 seconds was checked.")
 }
 
 test "a double click mends just one finding" {
   tab = open_tab("/")
   tab.double_click("Start 244 s later")
-  expect tab.count(css(".findings li")) == 2
+  expect tab.count(css(".findings li")) == 3
 }
 
 test "a turn that ends in the Sun says that no detour will do" {
@@ -63,4 +67,14 @@ test "imaging, the in-view band and a trim all go by the least elevation" {
   expect tab.is_visible(css("[aria-label='Plato in view, 0:15:10 – 0:30:17']"))
   tab.click("Trim to what's in view")
   expect tab.is_visible("Plato, 0:15:10 – 0:30:17") and tab.count(css(".findings li")) == 0
+}
+
+test "a loss leads to its clip and its moment, and what's left aboard to the end" {
+  tab = open_sample(Mission { recorder: 15_005 })
+  tab.click("Left aboard: 13,000 Mbit At the end, 5:16:33")
+  expect tab.value("Time") == "18993"
+  tab.click("Pictures lost: 6,995 Mbit Image Copernicus, at 2:43:20")
+  expect tab.attribute(block("Copernicus"), "aria-pressed") == "true"
+    and tab.value("Time") == "9801"
+  expect tab.texts(css(".findings strong")) == ["Pictures lost: 6,995 Mbit"]
 }

@@ -20,6 +20,11 @@ pub view Export() {
       } else {
         <p class="good">"The camera stays out of the Sun, and every turn fits its gap."</p>
       }
+      pictures = planner.review.recorder.total()
+      <p>
+        "Of the {pictures.taken.with_commas()} Mbit taken, {pictures.lost.with_commas()} are lost "
+        "and {pictures.aboard.with_commas()} are left aboard."
+      </p>
       <Entries/>
       <p class="hint">
         "Both files give quaternions (w, x, y, z) from the craft's axes to the Moon's. "

@@ -62,7 +62,10 @@ test "Sun in the camera, a short gap and a pass that's too fast each bring the w
   for (plan, finding) in [
     (plan_of([rolled(1, 0, 100, 0), rolled(2, 500, 600, 170)]), "Sun in the camera for 60 s"),
     (plan_of([rolled(1, 0, 100, 0), rolled(2, 219, 600, -120)]), "Gap too short by 1 s"),
-    (plan_of([imaging(1, :peary, 1500, 2000)], slow), "Too fast to track"),
+    (
+      plan_of([imaging(1, :peary, 1500, 2000), rolled(2, 5000, 6000, -90)], slow),
+      "Too fast to track",
+    ),
   ] {
     expect verdict_on(plan, finding)
       == ["This sequence can't be flown safely as planned. Its file lists each finding."]
@@ -79,4 +82,16 @@ test "a fault that only wastes time is listed, and brings no warning" {
     expect verdict_on(plan_of([clip]), finding)
       == ["The camera stays out of the Sun, and every turn fits its gap."]
   }
+}
+
+test "the dialog states what's lost and left aboard, and neither brings a warning" {
+  clips = [imaging(1, :plato, 600, 2000), imaging(2, :tycho, 7600, 8600)]
+  tab = open_plan(plan_of(clips, Mission { recorder: 15_000 }))
+  tab.click("Export")
+  expect tab.texts(css("dialog > p"))[..2] == [
+    "The camera stays out of the Sun, and every turn fits its gap.",
+    "Of the 24,000 Mbit taken, 9,000 are lost and 15,000 are left aboard.",
+  ]
+  expect tab.texts(css("dialog tbody .bad")).filter(it => it != "")
+    == ["Pictures lost: 9000 Mbit", "Left aboard: 15000 Mbit"]
 }

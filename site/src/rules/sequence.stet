@@ -15,6 +15,10 @@ pub data Entry {
   closest_to_sun: Text,
   contact_seconds: Int,
   findings: Text,
+  taken_mbit: Int,
+  lost_mbit: Int,
+  sent_mbit: Int,
+  aboard_mbit: Int,
 }
 
 pub Entry is fields.Fields
@@ -65,6 +69,7 @@ fn Entry.new(flight: Flight, review: Review, span: Span, take action: Text) -> E
     .filter(finding => finding.fault is not :glare and span.has(finding.start))
     .map(finding => finding.summary().replace(",", ""))
   if sun_seconds > 0 { findings.insert(0, Fault.glare.summary(sun_seconds)) }
+  pictures = review.recorder.during(span)
   Entry {
     start: span.start,
     end: span.end,
@@ -72,6 +77,10 @@ fn Entry.new(flight: Flight, review: Review, span: Span, take action: Text) -> E
     closest_to_sun: sunlight.show_angle(sunlight.closest_angle(flight, span)),
     contact_seconds: spans.total(spans.within(review.contacts, span)),
     findings: findings.join("; "),
+    taken_mbit: pictures.taken,
+    lost_mbit: pictures.lost,
+    sent_mbit: pictures.sent,
+    aboard_mbit: pictures.aboard,
   }
 }
 
@@ -81,6 +90,7 @@ pub fn steps_csv(flight: Flight) -> Text {
   file.write_row([
     "start_s", "end_s", "action", "closest_to_sun_deg", "contact_s", "findings",
     "start_qw", "start_qx", "start_qy", "start_qz", "end_qw", "end_qx", "end_qy", "end_qz",
+    "taken_mbit", "lost_mbit", "sent_mbit", "aboard_mbit",
   ])
   for entry in entries(flight) {
     cells: List<Text> = [
@@ -92,7 +102,9 @@ pub fn steps_csv(flight: Flight) -> Text {
       entry.findings,
     ]
 
-    file.write_row(cells + quaternion(attitudes[entry.start]) + quaternion(attitudes[entry.end]))
+    ends = quaternion(attitudes[entry.start]) + quaternion(attitudes[entry.end])
+    amounts = [entry.taken_mbit, entry.lost_mbit, entry.sent_mbit, entry.aboard_mbit]
+    file.write_row(cells + ends + amounts.map(mbit => "{mbit}"))
   }
 
   file.take_text()
@@ -100,7 +112,13 @@ pub fn steps_csv(flight: Flight) -> Text {
 
 // A row of the file of every second. Its flags are for the second that starts there. No second
 // starts at the last row, so that has no contact, and its Sun flag is for its own instant.
-data Reading { second: Int, sun_angle: F64, is_sun_in_camera: Bool, is_contact: Bool }
+data Reading {
+  second: Int,
+  sun_angle: F64,
+  is_sun_in_camera: Bool,
+  is_contact: Bool,
+  aboard_mbit: Int,
+}
 
 fn readings(flight: Flight) -> List<Reading> {
   claim result.size == flight.seconds() + 1
@@ -140,13 +158,16 @@ fn readings(flight: Flight) -> List<Reading> {
       sunlight.is_blinded(flight, second)
     },
     is_contact: spans.covers(review.contacts, second),
+    aboard_mbit: review.recorder.tallies[second].aboard,
   })
 }
 
 pub fn attitudes_csv(flight: Flight) -> Text {
   attitudes = steady_attitudes(flight)
   var file = csv.Writer.for_programs(',')
-  file.write_row(["time_s", "sun_angle_deg", "sun_in_camera", "contact", "qw", "qx", "qy", "qz"])
+  file.write_row([
+    "time_s", "sun_angle_deg", "sun_in_camera", "contact", "qw", "qx", "qy", "qz", "aboard_mbit",
+  ])
   for reading in readings(flight) {
     cells: List<Text> = [
       "{reading.second}",
@@ -155,7 +176,7 @@ pub fn attitudes_csv(flight: Flight) -> Text {
       "{reading.is_contact}",
     ]
 
-    file.write_row(cells + quaternion(attitudes[reading.second]))
+    file.write_row(cells + quaternion(attitudes[reading.second]) + ["{reading.aboard_mbit}"])
   }
 
   file.take_text()

@@ -3,6 +3,7 @@ import ./helpers { Sketch, plain, plan_of, rolled, sketched }
 import ./mission { Mission }
 import ./plan { Plan }
 import ./reference { Axes, closest_on_path, is_earth_ever_behind_moon, is_sun_behind_moon }
+import ./sample
 
 fn detoured() -> Flight {
   late = Clip { ..rolled(2, 300, 2200, 160), detour: Detour { sun_angle: 180, bearing: 0 } }
@@ -21,7 +22,7 @@ test "the sequence has each step and leg, with its findings" {
   ]
 
   // The first leg is a quarter turn about x.
-  expect rows[2][6..].filter_map(cell => cell.to_float())
+  expect rows[2][6..14].filter_map(cell => cell.to_float())
     == [1.0, 0.0, 0.0, 0.0, 0.707106781, 0.707106781, 0.0, 0.0]
 }
 
@@ -29,7 +30,7 @@ test "the attitudes have every second, and never jump" {
   rows = csv.rows(attitudes_csv(detoured()), ',')
   expect rows.size == 1 + 7068 and rows[146][..4] == ["145", "135.000", "false", "false"]
   expect rows.count(row => row[3] == "true") == 100 + 1839
-  quaternions = rows[1..].map(row => row[4..].filter_map(cell => cell.to_float()))
+  quaternions = rows[1..].map(row => row[4..8].filter_map(cell => cell.to_float()))
   for second in 1..quaternions.size {
     for part in 0..4 {
       expect (quaternions[second][part] - quaternions[second - 1][part]).abs() < 0.00873
@@ -60,7 +61,7 @@ fn listed(findings: Str, words: Str) -> Int {
 // The seconds that were checked are on the arc that a tool gets by blending the two ends, with
 // their signs as they're written.
 fn expect_on_arc(seconds: [List<Text>]) {
-  arc = seconds.map(row => read_attitude(row[4..]))
+  arc = seconds.map(row => read_attitude(row[4..8]))
   (from, to) = (arc[0], arc[arc.size - 1])
   for between in arc {
     expect (arc_length(from, between) + arc_length(between, to) - arc_length(from, to)).abs() < 1e-7
@@ -79,12 +80,14 @@ fn expect_true_steps(plan: Plan) {
   for row in rows {
     (start, end) = (reached, row[1].to_int() else panic("a row has an end"))
     expect row[0] == "{start}" and start < end
-    closest = closest_on_path(seconds[start..=end].map(it => read_attitude(it[4..])), plan.mission)
+    closest = closest_on_path(seconds[start..=end].map(it => read_attitude(it[4..8])), plan.mission)
     expect closest - 0.1 - file_rounding <= number(row[3]) <= closest + file_rounding
     expect row[4] == "{seconds[start..end].count(it => it[3] == "true")}"
     expect listed(row[5], "Sun in the camera for")
       == seconds[start..end].count(it => it[2] == "true")
-    expect row[6..10] == seconds[start][4..] and row[10..] == seconds[end][4..]
+    expect row[6..10] == seconds[start][4..8] and row[10..14] == seconds[end][4..8]
+    [taken, lost, sent, aboard] = row[14..].map(number) else panic("a row has four amounts")
+    expect number(seconds[start][8]) + taken - lost - sent == aboard and row[17] == seconds[end][8]
     if row[2].starts_with("Turn") { expect_on_arc(seconds[start..=end]) }
     reached = end
   }
@@ -98,7 +101,7 @@ fn expect_true_steps(plan: Plan) {
 fn expect_true_attitudes(plan: Plan) {
   (mission, rows, last) = (plan.mission, attitude_rows(plan), plan.seconds())
   expect rows.size == last + 1
-  path = rows.map(row => read_attitude(row[4..]))
+  path = rows.map(row => read_attitude(row[4..8]))
   axes = path.map(attitude => Axes(attitude))
   edge = F64(mission.keep_out) - file_rounding
   limit = F64(mission.turn_rate.units) / 100.0 + 1e-6
@@ -221,6 +224,31 @@ test "a half turn's quaternions say which way round was checked" {
   plan = plan_of([rolled(1, 0, 100, 0), rolled(2, 500, 600, roll)])
   row = csv.rows(steps_csv(Flight(plan)), ',')[2]
   expect row[3] == closest
-  expect row[6..].map(number) == [1.0, 0.0, 0.0, 0.0, 0.0, end_qx, 0.0, 0.0]
+  expect row[6..14].map(number) == [1.0, 0.0, 0.0, 0.0, 0.0, end_qx, 0.0, 0.0]
   expect_true_steps(plan)
+}
+
+test "the sequence ends with each row's amounts, and what's aboard at its end" {
+  plan = Plan { ..sample.plan(), mission: Mission { recorder: 15_005 } }
+  rows = csv.rows(steps_csv(Flight(plan)), ',')
+  expect rows
+      .filter(row => row[14..17] != ["0", "0", "0"])
+      .map(row => "{row[2]}: {row[14..].join(" ")}")
+    == [
+      "action: taken_mbit lost_mbit sent_mbit aboard_mbit",
+      "Image Plato: 14000 0 0 14000",
+      "Downlink to Earth: 0 0 14000 0",
+      "Image Tycho: 10000 0 0 10000",
+      "Image Copernicus: 12000 6995 0 15005",
+      "Downlink to Earth: 0 0 15005 0",
+      "Image Clavius: 13000 0 0 13000",
+    ]
+  expect_true_steps(plan)
+}
+
+test "the file of every second ends with what's aboard at each row's instant" {
+  rows = csv.rows(attitudes_csv(Flight(sample.plan())), ',')
+  expect rows[0][7..] == ["qz", "aboard_mbit"]
+  expect [0, 2000, 2774, 2775, 3474, 10_500, 18_993].map(second => rows[1 + second][8])
+    == ["0", "14000", "14000", "13980", "0", "22000", "13000"]
 }

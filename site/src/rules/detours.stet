@@ -6,7 +6,7 @@ import ./turn { Route, Turn }
 import ./world { World }
 
 // A suggestion stays this many degrees outside the keep-out if it can, to survive small edits.
-const comfortable_margin = 3.0
+pub const comfortable_margin = 3.0
 
 // The quickest detour on a grid of the sky that keeps the camera out of the Sun for the whole turn.
 // It never relies on the Moon's shadow.
@@ -29,7 +29,7 @@ pub fn suggest(world: World, turn: Turn) -> Detour? {
   none
 }
 
-fn grid(world: World) -> List<Detour> {
+pub fn grid(world: World) -> List<Detour> {
   var detours = List<Detour>()
   for sun_angle in world.mission.keep_out + 5..180 by 10 {
     for bearing in -180..180 by 20 { detours.push(Detour { sun_angle, bearing }) }

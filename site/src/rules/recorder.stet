@@ -19,6 +19,9 @@ pub data Batch {
 // What the downlink with this id sent of one crater clip's pictures.
 pub data Delivery { downlink: Int, source: Clip, mbit: Int }
 
+// Pictures that don't get home: those that the clip with some id loses, or all that are left aboard.
+pub type Shortfall = lost(Int) | left_aboard
+
 // `tallies` has all of the pictures at each whole second from 0, and `batches` are oldest first.
 pub type Recorder {
   pub readonly mission: Mission,
@@ -31,6 +34,13 @@ pub fn Recorder.new(mission: Mission) -> Recorder { Recorder { mission, tallies:
 pub fn Recorder.seconds(self) -> Size { @tallies.size - 1 }
 pub fn Recorder.total(self) -> Tally { @tallies[@seconds()] }
 pub fn Recorder.batch_of(self, id: Int) -> Batch? { @batches.first_where(it => it.clip.id == id) }
+
+pub fn Recorder.mbit_of(self, shortfall: Shortfall) -> Int {
+  match shortfall {
+    :lost(id) => @batch_of(id)?.tally.lost else 0
+    :left_aboard => @total().aboard
+  }
+}
 
 // What's taken, lost and sent in a span, and what's aboard at its end.
 pub fn Recorder.during(self, span: Span) -> Tally {

@@ -103,3 +103,8 @@ pub proof fn some_second_is_covered(spans: [Span], end: Int) {
   require are_runs(spans, end)
   claim (count_covered(spans, 0, end) > 0) == not spans.is_empty()
 }
+
+// Whether each of the `inner` spans lies within one of the `outer`.
+pub fn includes(outer: [Span], inner: [Span]) -> Bool {
+  inner.all(part => outer.any(span => span.start <= part.start and part.end <= span.end))
+}

@@ -2,13 +2,19 @@ import ./clip { Clip }
 import ./openings
 import ./placing
 import ./plan { Plan }
+import ./recorder { Shortfall }
 import ./review { Finding }
 import ./spans { Span }
 import ./turn { Turn }
 import ./world { World }
 
-// What can be done about a finding. A detour takes a search, which waits until it's asked for.
-pub type Remedy = change(label: Text, clip: Clip) | detour(Turn) | advice(Text)
+// What can be done about a finding. A detour or a downlink takes a search, which waits until it's
+// asked for.
+pub type Remedy =
+  | change(label: Text, clip: Clip)
+  | detour(Turn)
+  | downlink(Shortfall)
+  | advice(Text)
 
 pub fn remedy_for(plan: Plan, finding: Finding) -> Remedy {
   match (finding.fault, finding.step.activity) {
@@ -22,7 +28,8 @@ pub fn remedy_for(plan: Plan, finding: Finding) -> Remedy {
     (:lagging, _) =>
       :advice("Fly higher, raise the rate limit, or image before the craft is overhead.")
     (:dark, _) => :advice("Choose a sunlit crater, or move the Sun in the Mission tab.")
-    (:overflow | :left_aboard, _) => :advice("Add a downlink.")
+    (:overflow, :point(clip)) => :downlink(:lost(clip.id))
+    (:left_aboard, _) => :downlink(:left_aboard)
     else => panic("a review finds this fault only in another kind of step")
   }
 }

@@ -3,6 +3,8 @@ import widgets/toasts
 import ../rules/clip { Clip }
 import ../rules/clock
 import ../rules/detours
+import ../rules/recorder { Shortfall }
+import ../rules/relief
 import ../rules/remedies { remedy_for }
 import ../rules/review { Finding }
 import ../rules/spans { Span }
@@ -46,6 +48,12 @@ pub view Findings(findings: [Finding]) {
             {label}
           </button>
           :detour(turn) => <DetourButton turn={turn}/>
+          :downlink(shortfall) => <button
+            class="small"
+            on.click={if event.click_count < 2 { add_downlink(shortfall) }}
+          >
+            <Icon name={icons.satellite_dish}/>"Add a downlink"
+          </button>
           :advice(advice) => <p>{advice}</p>
         }
       </li>
@@ -73,4 +81,14 @@ fn add_detour(turn: Turn) {
 
   planner.put(Clip { ..turn.clip, detour })
   selection.select_turn(turn)
+}
+
+fn add_downlink(shortfall: Shortfall) {
+  clip = relief.suggest(planner.settled, shortfall) else {
+    why = "No downlink was found that would lessen that, so nothing was changed."
+    return toasts.show(why, kind: :warning)
+  }
+
+  planner.put(clip)
+  selection.select_clip(clip)
 }

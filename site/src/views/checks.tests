@@ -1,8 +1,8 @@
 import test_tabs { css, open_tab }
 import ../rules/clip { Detour }
-import ../rules/helpers { downlink, plan_of, rolled }
+import ../rules/helpers { downlink, imaging, plan_of, rolled }
 import ../rules/mission { Mission }
-import ./page_helpers { block, open_plan, open_sample }
+import ./page_helpers { block, open_plan, open_sample, saved_plan }
 
 with test_tabs
 
@@ -77,4 +77,36 @@ test "a loss leads to its clip and its moment, and what's left aboard to the end
   expect tab.attribute(block("Copernicus"), "aria-pressed") == "true"
     and tab.value("Time") == "9801"
   expect tab.texts(css(".findings strong")) == ["Pictures lost: 6,995 Mbit"]
+}
+
+test "one press gets the sample home if it has a third orbit, and one Undo takes it back" {
+  tab = open_sample(Mission { orbits: 3 })
+  before = saved_plan(tab)
+  tab.click("Add a downlink")
+  expect tab.texts(css(".totals dd"))
+    == ["339 s", "244 s", "81 min 40 s", "47 min 33 s", "49,000 of 49,000 Mbit"]
+  expect tab.texts(css(".clip strong"))[5..] == ["Clavius", "Earth"]
+  expect tab.texts(css(".amounts div")) == ["Clavius, 4:43:20 13,000 Mbit"]
+  tab.click("Undo")
+  expect saved_plan(tab) == before and tab.is_disabled("Undo")
+}
+
+const loss_button = ".findings li:first-child .small"
+
+test "one press stops a clip losing pictures" {
+  clips = [imaging(1, :plato, 600, 2000), imaging(2, :tycho, 7600, 8600)]
+  tab = open_plan(plan_of(clips, Mission { recorder: 15_000 }))
+  expect tab.texts(css(".findings .plain"))[0]
+    == "Pictures lost: 9,000 Mbit Image Tycho, at 2:08:20"
+  tab.double_click(css(loss_button))
+  expect tab.texts(css(".clip strong")) == ["Plato", "Earth", "Tycho"]
+  expect tab.count(css(".loss")) == 0 and tab.texts(css(".totals dd"))[..2] == ["0 s", "0 s"]
+}
+
+test "a loss that no downlink can lessen says so, and changes nothing" {
+  tab = open_plan(plan_of([imaging(1, :plato, 600, 2000)], Mission { recorder: 10_000 }))
+  expect tab.texts(css(".findings .plain"))[0]
+    == "Pictures lost: 4,000 Mbit Image Plato, at 0:26:40"
+  tab.click(css(loss_button))
+  expect tab.has_text(css(".toast"), "No downlink was found") and tab.is_disabled("Undo")
 }

@@ -25,6 +25,10 @@ pub view Help() {
             "The round map is the whole sky, with the Sun in the middle. The camera has to stay out "
             "of the red circle. Select a turn and drag on the map to give it a detour."
           </p>
+          <p>
+            "Imaging fills the recorder, and what doesn't fit is lost. Once a downlink has locked "
+            "on, it sends urgent pictures first, and then the oldest."
+          </p>
           <p>"Drag the Moon to swing the view, or tab to it and use the arrow keys, + and -."</p>
           <p>
             "This is a sketch. The orbit is a circle, the Moon is a ball that doesn't spin, the Sun "

@@ -58,6 +58,12 @@ dl:not(.shortcuts) dt { color: var(--faint); font-size: 11px; font-weight: 400; 
 .good { color: var(--antenna); }
 .bad { color: var(--fault); }
 
+/* A label whose parts show whole or not at all. One that doesn't fit wraps to a line that's out of
+   sight, and the empty first part lets even the first of them do that. */
+.whole { display: flex; flex-wrap: wrap; height: 1lh; overflow: hidden; }
+.whole::before { content: ""; height: 100%; }
+.whole > span { flex: none; white-space: pre; }
+
 .totals { display: flex; gap: 28px; line-height: 1.3; white-space: nowrap; }
 .totals dd { font-size: 15px; font-weight: 600; }
 

@@ -1,3 +1,5 @@
+.pointing-lane { container-type: inline-size; }
+
 /* A block has no padding or border, so that its width is exactly its time. */
 .clip, .turn, .missing { position: absolute; min-width: 0; min-height: 0; padding: 0; border: 0; }
 
@@ -6,6 +8,7 @@
   top: 22px;
   height: 40px;
   display: grid;
+  grid-template-columns: minmax(0, 1fr);
   align-content: center;
   gap: 0;
   min-width: 2px;
@@ -32,6 +35,7 @@
 .clip :global(svg) { width: 10px; height: 10px; margin-right: 2px; color: var(--sun); fill: currentColor; }
 .clip strong, .clip small { overflow: hidden; font-size: 11px; text-overflow: ellipsis; white-space: nowrap; }
 .clip small { color: var(--color); }
+button .whole { justify-content: center; }
 
 /* Turns run below the clips, so that one that overruns its gap is seen to overlap the next clip. */
 .turn {
@@ -52,25 +56,28 @@
 
 .missing {
   top: 22px;
+  left: min(var(--start), 100% - 2px);
   height: 56px;
   min-width: 2px;
   background: repeating-linear-gradient(135deg, #ff6b72b0 0 2px, transparent 2px 6px);
   pointer-events: none;
 }
 
-.missing span {
+/* This stem marks a short gap even if its label has no room. */
+.missing::before { content: ""; position: absolute; bottom: 100%; width: 2px; height: 18px; background: var(--fault); }
+
+.missing .whole {
   position: absolute;
   bottom: calc(100% + 3px);
-  padding: 0 5px;
-  border-radius: 3px;
-  background: var(--fault);
+  width: max(var(--room) * 1cqw - 2px, 0px);
   color: #2a0407;
   font-size: 11px;
   font-weight: 600;
   line-height: 15px;
-  white-space: nowrap;
 }
 
-.missing .leftward { right: 100%; }
+.missing .whole span { padding-inline: 4px; background: var(--fault); }
+.missing .whole span + span { margin-left: -4px; padding-left: 0; }
+.missing .leftward { right: 100%; justify-content: end; }
 
 p { position: sticky; left: 0; width: fit-content; margin: 0; padding: 30px 16px 0; color: var(--faint); }

@@ -1,9 +1,11 @@
 import icons { Icon }
 import page
+import ../drawing/labels
 import ../rules/clip { Clip }
 import ../rules/clock
 import ../rules/openings
 import ../rules/placing { Grip }
+import ../rules/spans { Span }
 import ../rules/turn { Turn }
 import ../state/planner
 import ../state/selection
@@ -30,6 +32,9 @@ pub view PointingLane() {
       <ClipBlock clip={planner.plan.schedule.get(settled.id) else settled}/>
     }
     for turn in planner.flight.turns key turn.clip.id { <TurnBlock turn={turn}/> }
+    short = planner.flight.turns.filter(turn => turn.missing > 0)
+    rooms = labels.rooms(short.map(turn => turn.clip.start), planner.seconds)
+    for i, turn in short key turn.clip.id { <ShortGap turn={turn} room={rooms[i]}/> }
   </div>
 }
 
@@ -79,8 +84,10 @@ view ClipBlock(clip: Clip) {
     }
     on.click={selection.select_clip(clip)}
   >
-    <strong>if is_urgent { <Icon name={icons.flag}/> } {clip.target.label()}</strong>
-    <small>"{clip.span().seconds()} s"</small>
+    <strong>
+      if is_urgent { <Icon name={icons.flag}/> } {clip.target.label()}
+    </strong>
+    <small class="whole"><span>"{clip.span().seconds()} s"</span></small>
   </button>
 }
 
@@ -99,16 +106,26 @@ view TurnBlock(turn: Turn) {
     on.pointerdown={event.stop_propagation()}
     on.click={selection.select_turn(turn)}
   >
-    if turn.clip.detour is not none { "◆ " }
-    {planner.flight.show_degrees(turn)}
+    <span class="whole">
+      if turn.clip.detour is not none { <span>"◆ "</span> }
+      <span>{planner.flight.show_degrees(turn)}</span>
+    </span>
   </button>
-  if turn.missing > 0 {
-    <div
-      class="missing"
-      style.left="{percent(turn.clip.start)}%"
-      style.width="{percent(turn.missing)}%"
+}
+
+// The label keeps to its `room`, which begins or ends where the missing seconds begin.
+view ShortGap(turn: Turn, room: Span) {
+  <div
+    class="missing"
+    style.--start="{percent(turn.clip.start)}%"
+    style.width="{percent(turn.missing)}%"
+  >
+    <span
+      class="whole"
+      class.leftward={room.start < turn.clip.start}
+      style.--room={percent(room.seconds())}
     >
-      <span class.leftward={percent(turn.clip.start) > 88.0}>"{turn.missing} s missing"</span>
-    </div>
-  }
+      <span>"{turn.missing} s"</span><span>" missing"</span>
+    </span>
+  </div>
 }

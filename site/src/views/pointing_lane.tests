@@ -1,6 +1,7 @@
-import test_tabs { BrowserTab, css, open_tab }
-import ../rules/helpers { plan_of, rolled }
-import ./page_helpers { block, open_plan, saved_plan }
+import test_tabs { BoundingBox, BrowserTab, css, open_tab }
+import ../rules/helpers { plain, plan_of, rolled }
+import ../rules/mission { Mission }
+import ./page_helpers { block, open_plan, open_sample, saved_plan }
 
 with test_tabs
 
@@ -101,4 +102,53 @@ test "a change in another tab ends this one's drag, and can't be undone from her
 test "a turn that's given up is labeled with the degrees that fit in its block" {
   tab = open_plan(plan_of([rolled(1, 0, 100, 0), rolled(2, 110, 140, -120)]))
   expect tab.texts(block("Turn to Earth, 0:01:40 – 0:02:20")) == ["40° of 120°"]
+}
+
+fn is_inside(inner: BoundingBox, outer: BoundingBox) -> Bool {
+  outer.x - 0.1 <= inner.x and inner.x + inner.width <= outer.x + outer.width + 0.1
+}
+
+// The parts of some labels that can be seen. It fails if any is cut, or runs into another.
+fn shown(tab: BrowserTab, labels: Str) -> List<Text> {
+  (frames, sheet) = (tab.bounding_boxes(css(labels)), tab.bounding_box(css("#sheet")))
+  (texts, parts) =
+    (tab.texts(css("{labels} > :first-child")), tab.bounding_boxes(css("{labels} > :first-child")))
+  expect parts.size == frames.size and texts.size == frames.size
+  var seen = List<Text>(), boxes = List<BoundingBox>()
+  for i, frame in frames {
+    if parts[i].y >= frame.y + frame.height - 0.1 { continue }
+    expect is_inside(parts[i], frame) and is_inside(parts[i], sheet)
+    expect not boxes.any(it => it.overlaps(parts[i]))
+    seen.push(texts[i])
+    boxes.push(parts[i])
+  }
+
+  seen
+}
+
+test "a narrow turn or clip shows its number whole or not at all" {
+  tab = open_sample(Mission { orbits: 4 })
+  expect shown(tab, ".turn .whole").filter(it => it.starts_with("5")).is_empty()
+  tab.click("Zoom in")
+  tab.click("Zoom in")
+  expect shown(tab, ".turn .whole") == ["149°", "114°", "55°", "164°", "127°"]
+
+  narrow = open_plan(plan_of([rolled(1, 0, 125, 0), rolled(2, 500, 1500, 0)]))
+  expect shown(narrow, ".clip .whole") == ["1000 s"]
+}
+
+test "crowded short gaps are all marked, and their numbers are whole or hidden" {
+  starts: List<Size> = [100, 500, 600, 700, 1100, 4000, 7066]
+  clips = List.filled_by(7, i => rolled(i, starts[i], starts.get(i + 1) else 7067, i % 2 * -90))
+  tab = open_plan(plan_of(clips, Mission { ..plain, turn_rate: 3 }))
+  expect tab.count(css(".missing")) == 6
+  expect shown(tab, ".missing .whole") == ["30 s", "30 s", "30 s", "30 s"]
+  sheet = tab.bounding_box(css("#sheet"))
+  expect tab.bounding_boxes(css(".missing"))
+    .all(it => it.width >= 2.0 and it.x + 1.9 <= sheet.x + sheet.width)
+}
+
+test "the ruler's last time and orbit aren't cut off at the end of the timeline" {
+  tab = open_plan(plan_of([rolled(1, 0, 7300, 0)]))
+  expect shown(tab, ".tick").last() == "1:45:00" and shown(tab, ".lap") == ["Orbit 1"]
 }

@@ -38,7 +38,7 @@
 
 .ruler { position: relative; background: var(--raised); touch-action: none; }
 .ruler:has(:focus-visible) { outline: 2px solid var(--camera); outline-offset: -2px; }
-.ruler span { position: absolute; padding-left: 5px; font-size: 11px; line-height: 18px; white-space: nowrap; }
+.ruler > span { position: absolute; right: 0; padding-left: 5px; font-size: 11px; line-height: 18px; }
 .tick { bottom: 0; border-left: 1px solid #3a465c; color: var(--faint); }
 .lap { top: 0; border-left: 1px solid var(--faint); font-weight: 600; }
 

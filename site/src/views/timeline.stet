@@ -142,11 +142,13 @@ view Ruler() {
       on.input={playback.seek(value)}
     />
     for tick in 0..planner.seconds.ceil_div(spacing) {
-      <span class="tick" style.left="{percent(tick * spacing)}%">{clock.show(tick * spacing)}</span>
+      <span class="tick whole" style.left="{percent(tick * spacing)}%">
+        <span>{clock.show(tick * spacing)}</span>
+      </span>
     }
     for lap in 0..planner.seconds.ceil_div(orbit.period.ceil().to_int_clamped()) {
-      <span class="lap" style.left="{percent(orbit.second_after(F64(lap)))}%">
-        "Orbit {lap + 1}"
+      <span class="lap whole" style.left="{percent(orbit.second_after(F64(lap)))}%">
+        <span>"Orbit {lap + 1}"</span>
       </span>
     }
   </div>

@@ -1,5 +1,5 @@
 import test_tabs { BrowserTab, css, open_tab }
-import ../rules/helpers { plain, plan_of, rolled }
+import ../rules/helpers { imaging, plain, plan_of, rolled }
 import ../rules/mission { Mission }
 import ./page_helpers { middle, open_plan, points }
 
@@ -92,4 +92,33 @@ test "the keys swing and zoom the view too, and leave the timeline's zoom alone"
   tab.press("right")
   tab.press("up")
   expect footprint(tab).y > before.y + 10.0
+}
+
+fn open_craters(craters: [Crater]) -> BrowserTab {
+  open_plan(
+    plan_of(List.filled_by(craters.size, i => imaging(i, craters[i], i * 300, i * 300 + 9)))
+  )
+}
+
+fn expect_names_apart(tab: BrowserTab) {
+  (names, rims) = (tab.bounding_boxes(css(".crater-name")), tab.bounding_boxes(css(".target")))
+  for i, name in names {
+    expect not names[..i].any(it => it.overlaps(name)) and not rims.any(it => it.overlaps(name))
+  }
+}
+
+test "Gassendi's name keeps clear of Ptolemaeus" {
+  tab = open_craters([:gassendi, :ptolemaeus])
+  expect tab.texts(css(".crater-name")) == ["Gassendi", "Ptolemaeus"]
+  expect_names_apart(tab)
+}
+
+test "with every crater in the plan, no name runs into another as the view swings" {
+  set_time_limit(120s)
+  tab = open_craters(Crater.all)
+  expect tab.count(css(".crater-name")) == tab.count(css(".target"))
+  for key in ["left", "left", "up", "-", "-", "right", "down", "down"] {
+    expect_names_apart(tab)
+    tab.press_in(css(".globe > svg"), key)
+  }
 }

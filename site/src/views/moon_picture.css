@@ -6,3 +6,4 @@
 .night { fill-opacity: 0.55; }
 .target { fill: none; stroke: var(--camera); stroke-width: 1.2; }
 .crater-name { fill: white; stroke: #080c18a0; stroke-width: 2.5; stroke-linejoin: round; paint-order: stroke; font-size: 11px; }
+.leftward { text-anchor: end; }

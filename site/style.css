@@ -28,12 +28,12 @@ body { background: var(--panel); color: var(--ink); font-variant-numeric: tabula
   display: grid;
   grid-template:
     "header header header" auto
-    "globe sky side" minmax(330px, 1fr)
+    "globe sky side" minmax(300px, 1fr)
     "timeline timeline timeline" auto
     / minmax(0, 1.65fr) minmax(0, 1fr) 340px;
   gap: 1px;
   height: 100dvh;
-  min-height: 734px;
+  min-height: 704px;
   background: var(--rule);
 }
 

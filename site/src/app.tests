@@ -64,6 +64,7 @@ test "the page fits a phone and a tablet" {
   for width in [360, 768, 1024] {
     tab.resize(width, 800)
     expect not tab.overflows_horizontally(css("html"))
+    expect not tab.overflows_horizontally(css(".sky"))
   }
 }
 

@@ -29,8 +29,8 @@ pub data Place { anchor: Point, is_leftward: Bool }
 
 data Frame { left: F64, right: F64, top: F64, bottom: F64 }
 
-// Puts each name beside its mark, clear of the other marks and names. It goes on the right if it
-// can, or else on the left, and then a line or two up or down. If all are taken, it has no place.
+// Puts each name beside its mark, clear of the other marks and names. It goes on the right, a
+// little up or down if need be, or else on the left. If all of those are taken, it has no place.
 pub fn places(marks: [Mark]) -> List<Place?> {
   outlines = marks.map(mark => Frame.around(mark.outline))
   var taken = copy outlines
@@ -49,10 +49,11 @@ pub fn places(marks: [Mark]) -> List<Place?> {
 
 fn beside(outline: Frame) -> List<Place> {
   var options = List<Place>()
-  for lines in [0.0, -0.5, 0.5, -1.0, 1.0, -1.5, 1.5, -2.0, 2.0] {
-    y = (outline.top + outline.bottom) / 2.0 + lines * line_height
-    options.push(Place { anchor: Point { x: outline.right + 4.0, y }, is_leftward: false })
-    options.push(Place { anchor: Point { x: outline.left - 4.0, y }, is_leftward: true })
+  for (x, is_leftward) in [(outline.right + 4.0, false), (outline.left - 4.0, true)] {
+    for lines in [0.0, -0.5, 0.5, -1.0, 1.0, -1.5, 1.5] {
+      y = (outline.top + outline.bottom) / 2.0 + lines * line_height
+      options.push(Place { anchor: Point { x, y }, is_leftward })
+    }
   }
 
   options

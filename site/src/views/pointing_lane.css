@@ -34,8 +34,10 @@
 .clip.urgent { box-shadow: inset 0 4px var(--sun), inset 0 0 0 1px var(--color); }
 .clip :global(svg) { width: 10px; height: 10px; margin-right: 2px; color: var(--sun); fill: currentColor; }
 .clip strong, .clip small { overflow: hidden; font-size: 11px; text-overflow: ellipsis; white-space: nowrap; }
-.clip small { color: var(--color); }
-button .whole { justify-content: center; }
+.clip small { color: var(--color); text-shadow: 0 0 2px var(--space), 0 0 2px var(--space); }
+
+/* A block's number lies over the hatching, which would otherwise hide a digit. */
+button .whole { position: relative; z-index: 1; justify-content: center; pointer-events: none; }
 
 /* Turns run below the clips, so that one that overruns its gap is seen to overlap the next clip. */
 .turn {

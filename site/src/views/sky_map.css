@@ -1,4 +1,4 @@
-.sky { grid-area: sky; display: grid; grid-template-rows: auto minmax(0, 1fr) auto; gap: 6px; padding: 14px 16px 10px; }
+.sky { container-type: inline-size; grid-area: sky; display: grid; grid-template-rows: auto minmax(0, 1fr) auto; gap: 6px; padding: 14px 16px 10px; }
 h2 { margin: 0; font-size: 15px; }
 
 /* The map is kept square, so that a pointer's place on it is a simple share of its width. */
@@ -24,6 +24,7 @@ svg { width: 100cqmin; overflow: visible; font-size: 13px; text-anchor: middle; 
 .camera.blinded { fill: var(--fault); }
 
 .readouts { display: grid; grid-template-columns: 1.1fr 0.9fr 0.9fr 1.3fr; text-align: center; white-space: nowrap; }
+@container (width < 320px) { .readouts { grid-template-columns: 1fr 1fr; line-height: 1.3; } }
 .readouts dd { font-weight: 600; }
 
 .steering { cursor: crosshair; touch-action: none; }

@@ -68,3 +68,32 @@ pub proof fn contact_follows_the_plan(plan: Plan, second: Int) {
       == (is_in_downlink and not flight.world.loses_earth_in(second))
   }
 }
+
+// Earth gets only pictures that were aboard before that second began, and only if it has been in
+// contact, and in view, for that second and all of the lock-on before it.
+pub proof fn nothing_is_sent_early_or_unheard(plan: Plan, second: Int) {
+  claim if Flight(plan) returns flight and Review(flight) returns review {
+    tallies = review.recorder.tallies
+    if 0 <= second < flight.seconds() and tallies[second + 1].sent != tallies[second].sent {
+      tallies[second].sent
+          < tallies[second + 1].sent
+          <= tallies[second].taken - tallies[second].lost
+        and every earlier in second - plan.mission.lock_on..=second {
+          spans.covers(review.contacts, earlier) and not flight.world.loses_earth_in(earlier)
+        }
+    }
+  }
+}
+
+// No picture is lost unless the recorder is then full, and it never holds more than the plan's
+// size.
+pub proof fn only_a_full_recorder_loses(plan: Plan, second: Int) {
+  claim if Flight(plan) returns flight and Review(flight) returns review {
+    tallies = review.recorder.tallies
+    if 0 <= second < flight.seconds() {
+      0 <= tallies[second + 1].aboard <= plan.mission.recorder
+        and (tallies[second + 1].lost == tallies[second].lost
+          or tallies[second + 1].aboard == plan.mission.recorder)
+    }
+  }
+}

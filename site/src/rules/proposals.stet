@@ -39,7 +39,9 @@ pub fn downlinks(plan: Plan, flight: Flight, review: Review, shortfall: Shortfal
     shortfall,
     id: plan.schedule.unused_id(),
     in_view: openings.in_view(flight.world, :earth, flight.seconds()),
-    sunless: spans.flagged(List.filled_by(flight.seconds(), it => not spans.covers(review.glare, it))),
+    sunless: spans.flagged(
+      List.filled_by(flight.seconds(), it => not spans.covers(review.glare, it))
+    ),
   }
 
   var found = List<(Int, Clip)>()
@@ -59,7 +61,8 @@ pub fn downlinks(plan: Plan, flight: Flight, review: Review, shortfall: Shortfal
 // The roll that saves most, then keeps well clear of the Sun, and then turns least.
 fn Search.best_fit(self, gap: Gap) -> Fit? {
   if @saved_by(gap.span) == 0 { return none }
-  direct = List.filled_by(360, i => Clip { id: @id, target: :earth, start: 0, end: 1, roll: 180 - i })
+  direct = List
+    .filled_by(360, i => Clip { id: @id, target: :earth, start: 0, end: 1, roll: 180 - i })
     .filter_map(draft => @fit(gap, draft))
   var clear = direct.filter(fit => fit.margin() >= 0.0)
 
@@ -67,7 +70,8 @@ fn Search.best_fit(self, gap: Gap) -> Fit? {
   most = clear.map(fit => fit.saved).max() else 0
   for fit in direct {
     if fit.saved <= most or fit.margin_on < 0.0 or fit.clip.roll % 10 != 0 { continue }
-    detoured = detours.grid(@flight.world).filter_map(detour => @fit(gap, Clip { ..fit.clip, detour }))
+    detoured =
+      detours.grid(@flight.world).filter_map(detour => @fit(gap, Clip { ..fit.clip, detour }))
     clear.append(detoured.filter(it => it.margin() >= 0.0))
   }
 
@@ -107,8 +111,8 @@ fn Search.route_margin(self, from: Attitude, route: Route, span: Span) -> F64 {
   )
 }
 
-// How far a leg that starts with the span stays outside the keep-out, in the seconds that had no Sun.
-// It never relies on the Moon's shadow.
+// How far a leg that starts with the span stays outside the keep-out, in the seconds that had no
+// Sun. It never relies on the Moon's shadow.
 fn Search.leg_margin(self, from: Attitude, goal: Attitude, span: Span) -> F64 {
   world = @flight.world
   var closest = 180.0
@@ -135,7 +139,8 @@ fn Search.trimmed(self, fit: Fit) -> Clip {
 }
 
 // How much of the shortfall is saved by pointing at Earth for a span that's now free. The room that
-// it makes lasts until a clip that overflowed fills it, or a later downlink would have made it anyway.
+// it makes lasts until a clip that overflowed fills it, or a later downlink would have made it
+// anyway.
 fn Search.saved_by(self, span: Span) -> Int {
   recorder = @review.recorder
   sending = spans.within(@in_view, span).sum(pass => @seconds_gained(pass))

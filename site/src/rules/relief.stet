@@ -9,6 +9,27 @@ import ./review { Review }
 import ./spans
 
 pub fn suggest(plan: Plan, shortfall: Shortfall) -> Clip? {
+  // It's a new downlink within the timeline, and every other clip stays as it is.
+  claim if result is some(clip) {
+    clip.target is :earth
+      and clip.end <= plan.seconds()
+      and every other in plan.schedule.clips { other.id != clip.id }
+      and plan.with_clip(clip) is not none
+  }
+
+  claim if result is some(clip) and plan.with_clip(clip) is some(changed) {
+    if Flight(plan) returns flight and Flight(changed) returns mended {
+      if Review(flight) returns before and Review(mended) returns after {
+        after.recorder.mbit_of(shortfall) < before.recorder.mbit_of(shortfall)
+          and does_no_harm(before, after)
+          and every turn in mended.turns {
+            turn.missing == 0
+              or any was in flight.turns { was.clip == turn.clip and was.missing >= turn.missing }
+          }
+      }
+    }
+  }
+
   flight = Flight(plan)
   before = Review(flight)
   for clip in proposals.downlinks(plan, flight, before, shortfall) {
@@ -26,6 +47,15 @@ pub fn suggest(plan: Plan, shortfall: Shortfall) -> Clip? {
   }
 
   none
+}
+
+// No second gains Sun, or loses imaging or contact.
+spec fn does_no_harm(before: Review, after: Review) -> Bool {
+  every second: Int {
+    (spans.covers(before.glare, second) or not spans.covers(after.glare, second))
+      and (spans.covers(after.imaging, second) or not spans.covers(before.imaging, second))
+      and (spans.covers(after.contacts, second) or not spans.covers(before.contacts, second))
+  }
 }
 
 fn misses_no_more(mended: Flight, flight: Flight) -> Bool {

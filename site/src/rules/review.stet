@@ -3,7 +3,7 @@ import ./clip { Clip }
 import ./contact
 import ./flight { Activity, Flight, Step, missing_in, start_of }
 import ./moon { Crater }
-import ./recorder { Recorder }
+import ./recorder { Batch, Recorder }
 import ./spans { Span }
 import ./sunlight
 import ./turn { Turn }
@@ -91,6 +91,20 @@ pub fn Review.new(flight: Flight) -> Review {
       or flight.turns.any(turn => turn.missing > 0)
       or any step in flight.steps { lags_in(flight, step) })
 
+  // The recorder goes through every second, by the mission's settings and these very spans.
+  claim result.recorder.mission == flight.world.mission
+  claim result.recorder.seconds() == flight.seconds()
+  claim result.recorder.has_followed(result.imaging, result.contacts)
+  claim reports_pictures(result.findings, result.recorder)
+
+  // A second is imaging just when its crater is tracked, sunlit and high enough for all of it.
+  claim every second: Int {
+    spans.covers(result.imaging, second)
+      == any step in flight.steps { images_in(flight, step, second) }
+  }
+
+  claim spans.are_runs(result.imaging, flight.seconds())
+
   var review = Review {
     glare: sunlight.glare(flight),
     shadows: sunlight.shadows(flight),
@@ -112,6 +126,18 @@ pub fn Review.new(flight: Flight) -> Review {
     invariant has_fault(review.findings, :lagging)
       == any done in flight.steps[..place] { lags_in(flight, done) }
 
+    invariant every finding in review.findings {
+      if finding.fault is :short_gap {
+        any turn in flight.turns { shows_missing(finding, turn) }
+      }
+    }
+
+    invariant spans.are_runs(review.imaging, start_of(flight.steps, place))
+    invariant every second: Int {
+      spans.covers(review.imaging, second)
+        == any done in flight.steps[..place] { images_in(flight, done, second) }
+    }
+
     proof range_list_join(0, step.span.start, step.span.end)
     review.check(flight, step)
   }
@@ -123,9 +149,33 @@ pub fn Review.new(flight: Flight) -> Review {
   review
 }
 
+// Each clip's loss is listed with its amount, and so is all that's left aboard.
+spec fn reports_pictures(findings: [Finding], recorder: Recorder) -> Bool {
+  aboard = recorder.tallies[recorder.tallies.size - 1].aboard
+  (every batch in recorder.batches { reports_loss(findings, batch) })
+    and (aboard == 0
+      or any finding in findings { finding.fault is :left_aboard and finding.mbit == aboard })
+}
+
+spec fn reports_loss(findings: [Finding], batch: Batch) -> Bool {
+  batch.tally.lost == 0 or any finding in findings {
+    finding.fault is :overflow
+      and finding.mbit == batch.tally.lost
+      and batch.first_loss == finding.start
+  }
+}
+
 fn picture_findings(flight: Flight, recorder: Recorder) -> List<Finding> {
+  claim every finding in result {
+    finding.fault is :overflow | :left_aboard and finding.mbit > 0
+  }
+
+  claim reports_pictures(result, recorder)
+
   var findings = List<Finding>()
-  for batch in recorder.batches {
+  for place, batch in recorder.batches {
+    invariant every done in recorder.batches[..place] { reports_loss(findings, done) }
+
     start = batch.first_loss else continue
     findings.push(Finding {
       fault: :overflow,
@@ -171,6 +221,19 @@ spec fn lags_in(flight: Flight, step: Step) -> Bool {
   step.activity is :point(clip)
     and clip.target is :crater(_)
     and any second in step.span.start..step.span.end { lags_during(flight, clip, second) }
+}
+
+spec fn images_in(flight: Flight, step: Step, second: Int) -> Bool {
+  step.span.start <= second < step.span.end
+    and step.activity is :point(clip)
+    and clip.target is :crater(crater)
+    and is_pictured(flight, clip, crater, second)
+}
+
+spec fn is_pictured(flight: Flight, clip: Clip, crater: Crater, second: Int) -> Bool {
+  flight.world.elevation_in(crater, second) > F64(flight.world.mission.least_elevation)
+    and flight.world.is_sunlit(crater)
+    and not lags_during(flight, clip, second)
 }
 
 spec fn lags_during(flight: Flight, clip: Clip, second: Int) -> Bool {
@@ -220,7 +283,14 @@ pub fn Finding.concerns(self, clip: Clip) -> Bool {
 }
 
 fn Review.check(edit self, flight: Flight, step: Step) {
-  proved require spans.are_in_order(@glare)
+  proved require spans.are_in_order(@glare), spans.are_runs(@imaging, step.span.start)
+  proved require step.span.start < step.span.end
+  claim spans.are_runs(@imaging, step.span.end)
+  claim every second: Int {
+    spans.covers(@imaging, second)
+      == (spans.covers(old @imaging, second) or images_in(flight, step, second))
+  }
+
   claim seconds_in(@findings, :glare)
     == seconds_in(old @findings, :glare)
       + spans.count_covered(@glare, step.span.start, step.span.end)
@@ -264,6 +334,14 @@ fn Review.report(edit self, fault: Fault, faulty: [Span], step: Step) {
 }
 
 fn Review.check_imaging(edit self, flight: Flight, step: Step, clip: Clip, crater: Crater) {
+  proved require spans.are_runs(@imaging, step.span.start), step.span.start < step.span.end
+  claim spans.are_runs(@imaging, step.span.end)
+  claim every second: Int {
+    spans.covers(@imaging, second)
+      == (spans.covers(old @imaging, second)
+        or (step.span.has(second) and is_pictured(flight, clip, crater, second)))
+  }
+
   claim adds_to(@findings, old @findings)
   claim seconds_in(@findings, :glare) == seconds_in(old @findings, :glare)
   claim seconds_in(@findings, :short_gap) == seconds_in(old @findings, :short_gap)
@@ -285,6 +363,13 @@ fn Review.check_imaging(edit self, flight: Flight, step: Step, clip: Clip, crate
 
     invariant spoiled.has(:lagging)
       == any done in step.span.start..second { lags_during(flight, clip, done) }
+
+    invariant spans.are_runs(@imaging, second)
+    invariant every done: Int {
+      spans.covers(@imaging, done)
+        == (spans.covers(old @imaging, done)
+          or (step.span.start <= done < second and is_pictured(flight, clip, crater, done)))
+    }
 
     // A clip that the craft can't follow is a serious fault, whether or not there's anything to
     // see.

@@ -4,6 +4,7 @@ import fields
 import ./attitude { Attitude }
 import ./contact
 import ./flight { Flight, start_of }
+import ./recorder { Tally }
 import ./review { Fault, Review }
 import ./spans { Span }
 import ./sunlight
@@ -28,6 +29,7 @@ pub fn entries(flight: Flight) -> List<Entry> {
   claim end_of(result) == flight.seconds()
   claim every place, entry in result { end_of(result[..place]) == entry.start < entry.end }
   claim every entry in result { agrees_with(entry, Review(flight)) }
+  claim every entry in result { has_own_amounts(entry, Review(flight).recorder.tallies) }
 
   review = Review(flight)
   var listed = List<Entry>()
@@ -58,9 +60,20 @@ spec fn agrees_with(entry: Entry, review: Review) -> Bool {
     and (sun_seconds == 0 or entry.findings.starts_with("Sun in the camera for {sun_seconds} s"))
 }
 
+// An entry has what's taken, lost and sent in its own seconds, and what's aboard at its end.
+spec fn has_own_amounts(entry: Entry, tallies: [Tally]) -> Bool {
+  entry.start < tallies.size
+    and entry.end < tallies.size
+    and entry.taken_mbit == tallies[entry.end].taken - tallies[entry.start].taken
+    and entry.lost_mbit == tallies[entry.end].lost - tallies[entry.start].lost
+    and entry.sent_mbit == tallies[entry.end].sent - tallies[entry.start].sent
+    and entry.aboard_mbit == tallies[entry.end].aboard
+}
+
 fn Entry.new(flight: Flight, review: Review, span: Span, take action: Text) -> Entry {
   proved require spans.are_in_order(review.glare), spans.are_in_order(review.contacts)
   claim result.start == span.start and result.end == span.end and agrees_with(result, review)
+  claim has_own_amounts(result, review.recorder.tallies)
 
   // Each leg of a detour lists its own seconds of Sun. Any other finding is listed where it begins,
   // with no commas in its number, so that the cell needs no quotes.
@@ -146,6 +159,10 @@ fn readings(flight: Flight) -> List<Reading> {
     if reading.is_contact {
       not flight.world.is_earth_hidden(second) and not flight.world.is_earth_hidden(second + 1)
     }
+  }
+
+  claim every second, reading in result {
+    reading.aboard_mbit == Review(flight).recorder.tallies[second].aboard
   }
 
   review = Review(flight)

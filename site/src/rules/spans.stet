@@ -106,5 +106,9 @@ pub proof fn some_second_is_covered(spans: [Span], end: Int) {
 
 // Whether each of the `inner` spans lies within one of the `outer`.
 pub fn includes(outer: [Span], inner: [Span]) -> Bool {
+  claim if result {
+    every second: Int { covers(outer, second) or not covers(inner, second) }
+  }
+
   inner.all(part => outer.any(span => span.start <= part.start and part.end <= span.end))
 }

@@ -22,12 +22,20 @@ pub view MoonPicture(lens: Lens, sun: Vector, named: [Crater]) {
     <path class="pits" d={patches(lens, scenery.small_craters)}/>
     <path class="pits" d={patches(lens, Crater.all.map(rim))}/>
   </g>
+
   facing = named.filter(crater => lens.faces(crater.position()))
   places = labels.places(facing.map(crater => mark(lens, crater)))
+
   for i, crater in facing key crater {
     <path class="target {crater.name}" d={lens.patch(rim(crater))}/>
     if places[i] is some(place) {
-      <text class="crater-name" class.leftward={place.is_leftward} x={place.anchor.x} y={place.anchor.y} dy="4">
+      <text
+        class="crater-name"
+        class.leftward={place.is_leftward}
+        x={place.anchor.x}
+        y={place.anchor.y}
+        dy="4"
+      >
         {crater.label}
       </text>
     }
@@ -35,7 +43,10 @@ pub view MoonPicture(lens: Lens, sun: Vector, named: [Crater]) {
 }
 
 fn mark(lens: Lens, crater: Crater) -> Mark {
-  Mark { outline: rim(crater).map(it => lens.project(it * moon.radius)), letters: crater.label.char_count() }
+  Mark {
+    outline: rim(crater).map(it => lens.project(it * moon.radius)),
+    letters: crater.label.char_count(),
+  }
 }
 
 fn patches(lens: Lens, rings: [List<Vector>]) -> Text {

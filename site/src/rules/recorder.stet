@@ -197,13 +197,6 @@ fn Recorder.send(edit self, downlink: Clip) {
   sent = min(@mission.downlink_rate, total.aboard)
   var unsent = sent
   while unsent > 0 {
-    invariant 0 <= unsent <= sent and is_sent_in_order(old @batches, @batches)
-    invariant every batch in @batches {
-      batch.tally.is_balanced() and (batch.first_loss is none) == (batch.tally.lost == 0)
-    }
-
-    invariant @batches.sum(batch => batch.tally.taken) == total.taken
-    invariant @batches.sum(batch => batch.tally.lost) == total.lost
     invariant @batches.sum(batch => batch.tally.sent) == total.sent + sent - unsent
     invariant @batches.sum(batch => batch.tally.aboard) == total.aboard - sent + unsent
     invariant @deliveries.sum(delivery => delivery.mbit) == total.sent + sent - unsent

@@ -2,7 +2,8 @@
 
 A page for sketching where a Moon probe points. You place clips that aim its camera at craters or
 its antenna at Earth. The page fills the gaps with rate-limited turns, and checks every second for
-sunlight in the camera. It runs in the browser, with no server.
+sunlight in the camera. It also follows the pictures through the recorder, to show which get home.
+It runs in the browser, with no server.
 
 It's written in Stet. Stet's pages are experimental, and this one has only been tried in Chromium.
 
@@ -13,18 +14,21 @@ It's written in Stet. Stet's pages are experimental, and this one has only been 
 
 ## Using it
 
-The page opens on a sample with three faults. Each has a button under **Checks** that mends it.
+The page opens on a sample with three faults, and pictures left aboard. Each has a button under
+**Checks** that mends it, though the last needs a third orbit to get everything home.
 
 - **Add crater** and **Add downlink** put a clip in the next free stretch that has its target in
   view. Drag a clip to move it, drag an edge to trim it, or set its times and roll under
-  **Details**.
-- Drag along the ruler, or press Play, to see the craft and its cones. **Ride along** gets close.
+  **Details**. That also says what became of a clip's pictures, and can mark them urgent.
+- Drag along the ruler, or press Play, to see the craft, its cones and the amount aboard.
+  **Ride along** gets close.
 - The round map is the whole sky, with the Sun in the middle. Select a turn, and then press **Add a
   detour** for a safe one. To choose your own, drag on the map or press **Type in a detour**.
-- **Mission** has the orbit, the rate limit, the keep-out angle, and the Sun's and Earth's
-  directions.
+- **Mission** has the orbit, the rate limit, the keep-out angle, the recorder's and the link's
+  settings, the least elevation, and the Sun's and Earth's directions.
 - **Export** gives the sequence as CSV, by step or by second. Its quaternions turn the craft's axes
-  (camera +z, antenna +x) into the Moon's (x through 0°N 0°E, z north).
+  (camera +z, antenna +x) into the Moon's (x through 0°N 0°E, z north). The last columns are
+  in Mbit, and aboard_mbit is at the end of a step, or at a second's own instant.
 - The plan is kept in the browser, and **Plan** saves or opens it as a file. Help lists the keys.
 
 ## Getting the pictures home
@@ -90,18 +94,42 @@ all read one list of attitudes, with one for each second.
   short, or the craft is off the attitude that a crater asks for as a second of its pointing begins
   or ends, whether or not the crater is in view. So with no warning, every crater is tracked at each
   whole second of its clip.
-- *Proved:* the file of every second has a row for each, with its own Sun angle and flags. The
-  sequence's rows cover each second once. Each has its own seconds of contact, and lists its own
-  seconds of Sun if it has any.
+- *Proved:* the file of every second has a row for each, with its own Sun angle, flags and amount
+  aboard. The sequence's rows cover each second once. Each has its own seconds of contact and its
+  own four amounts, and lists its own seconds of Sun if it has any.
 - *Only tested:* that the dialog shows the verdict, writing the rows as CSV, and the choice of the
   quaternions' signs. In the sequence, so are the steps' names, the closest angle, the other
   findings, and that a clear row lists no Sun.
 
+**Every Mbit that's taken is lost, sent or aboard.**
+- *Proved:* that holds at every second, in all and for each clip, and the clips add up to the whole.
+  The recorder is never overfull or below empty. Each imaging second takes the camera rate, and
+  loses just what doesn't fit. A second is imaging exactly when its crater is found to be tracked,
+  sunlit and above the least elevation. Each clip's loss has a finding with its amount, and so does
+  what's left aboard.
+- *Only tested:* working out the elevation and the sunlight, that pictures are put down to the
+  right clip, which second a loss begins in, and when sending finished.
+
+**Nothing is sent before it's taken, or outside locked-on contact.**
+- *Proved:* a second sends only if it and the lock-on seconds before it are all contact. It then
+  sends the downlink rate, or all that was aboard if that's less. No clip sends while one that's
+  more urgent, or as urgent and earlier in the recorder's list, still has pictures aboard. The
+  downlinks' amounts add up to all that's sent.
+- *Only tested:* that the list is oldest first, and what each downlink sends of each clip. The tests
+  compare all of this with a slow model that keeps each Mbit by itself.
+
+**An added downlink does no harm.**
+- *Checked on every call:* the plan is flown and reviewed with the downlink before it's offered.
+- *Proved:* none is offered unless it passes. It's within the timeline, replaces no clip, and
+  lessens the amount. No second gains Sun or loses imaging or contact, and no gap misses more.
+- *Only tested:* that the search finds one when there's room, and saves as much as any downlink
+  without a detour could.
+
 It's also proved that clips never overlap, that a clip is refused only if it would, and that placing
 or deleting one never loses or adds another.
 
-What the page draws, the Imaging total, the findings that only waste time, dragging, the detour
-search and the remedies are only tested. The tests export generated plans, and judge the files by
+What the page draws, the findings that only waste time, dragging, the detour search, the other
+remedies and opening an older plan are only tested. The tests export generated plans, and judge the files by
 rules/reference.tests, which works out the rotations, the Sun's angle and what the Moon hides by
 other formulas.
 
@@ -120,6 +148,15 @@ The brief leaves these open.
   that outlasts its clip is given up, and the next starts from wherever the craft has got to. Its
   block says how far it got, as in "40° of 120°".
 - Only downlink clips count as contact.
+- A second that's under the horizon is reported as that, and "Too low" is for the rest of those under
+  the least elevation. If the least elevation leaves a pass under 3 minutes, a new clip takes it all.
+- Sending has finished for a clip once all that it stored is sent, even if it lost some. A clip that
+  becomes a downlink loses its urgent mark.
+- The downlink that a button adds is the one found to save most, cut to the shortest that does. It
+  picks its own roll, may have a detour, and never relies on the Moon's shadow. It runs on behind
+  the Moon if one pass isn't enough, and Checks then lists those seconds.
+- The sequence's findings list a loss on its clip's row, and what's left aboard on the last row. The
+  dialog's preview leaves out the four amounts, as it does the quaternions.
 - A turn has at most one detour, which stays with the clip that it leads to.
 - A plan with faults can be exported, and the sequence lists them. Sun in the camera, a short gap
   and a pass that's too fast bring a warning. The others only waste time or pictures, and don't.
@@ -136,7 +173,11 @@ The brief leaves these open.
   takes its default.
 - The browser keeps only the latest plan. Clearing it or opening another can be undone until a
   reload, or a change in another tab. A browser that's killed can lose a minute of edits.
-- A number on the timeline is shown whole or not at all, and every short gap is marked.
+- A number on the timeline is shown whole or not at all, and every short gap is marked. Zoom in
+  or select a block to read one that's hidden. The edge of a timeline that scrolls can still pass
+  through a number.
+- A crater's name on the globe moves to keep clear of the other names and craters, and is left out
+  if there's no room beside it.
 - The timeline stretches to its last clip, so shortening the mission hides nothing.
 - The craft isn't to scale, and of its cones only the keep-out has a real angle. The Moon's seas and
   small craters are scenery.

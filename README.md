@@ -123,15 +123,15 @@ all read one list of attitudes, with one for each second.
 - *Proved:* none is offered unless it passes. It's within the timeline, replaces no clip, and
   lessens the amount. No second gains Sun or loses imaging or contact, and no gap misses more.
 - *Only tested:* that the search finds one when there's room, and saves as much as any downlink
-  without a detour could.
+  that needs neither a detour nor the Moon's shadow.
 
 It's also proved that clips never overlap, that a clip is refused only if it would, and that placing
 or deleting one never loses or adds another.
 
 What the page draws, the findings that only waste time, dragging, the detour search, the other
-remedies and opening an older plan are only tested. The tests export generated plans, and judge the files by
-rules/reference.tests, which works out the rotations, the Sun's angle and what the Moon hides by
-other formulas.
+remedies and opening an older plan are only tested. The tests export generated plans, and judge the
+files by rules/reference.tests, which works out the rotations, the Sun's angle and what the Moon
+hides by other formulas.
 
 ## What was decided
 

@@ -1,5 +1,5 @@
 import test_tabs { css, open_tab }
-import ./rules/helpers { plain, plan_of, rolled }
+import ./rules/helpers { imaging, plain, plan_of, rolled }
 import ./rules/mission { Mission }
 import ./views/page_helpers { block, open_plan, saved_plan }
 
@@ -28,7 +28,7 @@ test "the keys do what Help says" {
   expect tab.value("Time") == "1061"
   tab.click("Start 244 s later")
   tab.press("ctrl+z")
-  expect tab.is_visible("244 s missing")
+  expect tab.texts(css(".missing")) == ["244 s missing"]
   tab.click(css(".ruler"))
   tab.press("space")
   expect tab.is_visible("Pause")
@@ -85,6 +85,28 @@ test "the longest mission, full of slow turns, is checked and exported to its la
   tab.click("Export")
   tab.click("Download every second (CSV)")
   expect tab.downloads()[0].text().lines().size == 1 + 77_112
+}
+
+test "the longest mission, at the highest rates, gets a downlink that empties the recorder" {
+  set_time_limit(120s)
+
+  // Each lap has all 1400 s of a pass over Plato, which is more than the recorder holds.
+  mission = Mission {
+    altitude: 1000,
+    orbits: 6,
+    recorder: 1_000_000,
+    camera_rate: 1000,
+    downlink_rate: 1000,
+    lock_on: 600,
+  }
+
+  clips = List.filled_by(6, lap => imaging(lap, :plato, lap * 12_852 + 1100, lap * 12_852 + 2500))
+  tab = open_plan(plan_of(clips, mission))
+  expect tab.texts(css(".totals dd"))[4] == "0 of 8,400,000 Mbit"
+  tab.click(css(".findings li:last-child .small"))
+  expect tab.texts(css(".totals dd"))[3..] == ["26 min 40 s", "1,000,000 of 8,400,000 Mbit"]
+  tab.click("Export")
+  expect tab.is_visible("Of the 8,400,000 Mbit taken, 7,400,000 are lost and 0 are left aboard.")
 }
 
 test "random use never breaks the page" {

@@ -24,12 +24,32 @@ The page opens on a sample with three faults, and pictures left aboard. Each has
   **Ride along** gets close.
 - The round map is the whole sky, with the Sun in the middle. Select a turn, and then press **Add a
   detour** for a safe one. To choose your own, drag on the map or press **Type in a detour**.
+- Select a turn and switch on **Gentle** under Details, to have it use the whole gap.
 - **Mission** has the orbit, the rate limit, the keep-out angle, the recorder's and the link's
   settings, the least elevation, and the Sun's and Earth's directions.
 - **Export** gives the sequence as CSV, by step or by second. Its quaternions turn the craft's axes
   (camera +z, antenna +x) into the Moon's (x through 0°N 0°E, z north). The last columns are
   in Mbit, and aboard_mbit is at the end of a step, or at a second's own instant.
 - The plan is kept in the browser, and **Plan** saves or opens it as a file. Help lists the keys.
+
+## Gentle turns
+
+An ordinary turn goes at the rate limit, and then waits. A gentle one spares the reaction wheels.
+
+- **Flying.** It takes the same path, at one steady rate. It starts as the clip before it ends, and
+  arrives as its own clip starts, with no hold. A detour's two legs share the gap in proportion to
+  their angles, to within a second, and each has a steady rate. A turn with no rotation to make is
+  still just a hold.
+- **The limit comes first.** If the gap is too short, a gentle turn is flown as an ordinary one, and
+  shows the same missing seconds. Its switch stays on, for when there's room.
+- **The switch** is off at first, and in older plans. It stays with the clip that the turn leads to,
+  and the rate follows when either clip is moved or trimmed.
+- **Showing.** Its block on the timeline is hollow, and covers the time that it takes. Under Details,
+  Rate is the rate that's flown, or the faster leg's, to three decimals. Needs, Gap and Spare read as
+  they would with the switch off. The exported files keep their columns and their rows' names.
+- **Always,** making a turn gentle changes neither its path nor the attitudes in any clip. It does
+  change how long the path's Sun is in the camera, and when. A plan with no gentle turn flies and
+  exports exactly as it did before there was a switch.
 
 ## Getting the pictures home
 
@@ -144,9 +164,9 @@ The brief leaves these open.
   sweep. The pictures show only whole seconds, so a briefer graze is red only on the timeline.
 - The antenna is at right angles to the camera, and roll counts toward the rate limit. The limit
   holds inside clips too, so a low pass can be too fast to track.
-- The craft starts ready for its first clip. It turns as soon as a clip ends, and then waits. A turn
-  that outlasts its clip is given up, and the next starts from wherever the craft has got to. Its
-  block says how far it got, as in "40° of 120°".
+- The craft starts ready for its first clip. It turns as soon as a clip ends, and waits if it's
+  early. A turn that outlasts its clip is given up, and the next starts from wherever the craft has
+  got to. Its block says how far it got, as in "40° of 120°".
 - Only downlink clips count as contact.
 - A second that's under the horizon is reported as that, and "Too low" is for the rest of those under
   the least elevation. If the least elevation leaves a pass under 3 minutes, a new clip takes it all.
@@ -161,8 +181,9 @@ The brief leaves these open.
 - A plan with faults can be exported, and the sequence lists them. Sun in the camera, a short gap
   and a pass that's too fast bring a warning. The others only waste time or pictures, and don't.
 - The sequence gives only a row's two ends. **An Image row is tracked, not interpolated,** since
-  interpolating its ends takes a path that wasn't checked. A turn was checked at the limit, and may
-  arrive before its row ends. The file of every second has what was checked.
+  interpolating its ends takes a path that wasn't checked. An ordinary turn was checked at the
+  limit, and may arrive before its row ends. A gentle one that fits its gap is steady from end to
+  end of each row. The file of every second has what was checked.
 - A detour is two rows of the sequence, and each lists its own seconds of Sun. A short gap is listed
   once, on the row where the gap ends.
 - In the file of every second, a row's flags are for the second that starts there. None starts at
@@ -174,10 +195,10 @@ The brief leaves these open.
 - The browser keeps only the latest plan. Clearing it or opening another can be undone until a
   reload, or a change in another tab. A browser that's killed can lose a minute of edits.
 - A number on the timeline is shown whole or not at all, and every short gap is marked. Zoom in
-  or select a block to read one that's hidden. The edge of a timeline that scrolls can still pass
-  through a number.
+  or select a block to read one that's hidden. The edge of a timeline that scrolls may pass
+  through a number, which the owner accepts.
 - A crater's name on the globe moves to keep clear of the other names and craters, and is left out
-  if there's no room beside it.
+  if there's no room beside it. It may touch the craft or Earth's marker, which the owner accepts.
 - The timeline stretches to its last clip, so shortening the mission hides nothing.
 - The craft isn't to scale, and of its cones only the keep-out has a real angle. The Moon's seas and
   small craters are scenery.

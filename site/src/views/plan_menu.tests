@@ -1,3 +1,5 @@
+import codec
+import sha256
 import test_tabs { BrowserTab, css, open_tab }
 import ./page_helpers { block, saved_plan }
 
@@ -95,4 +97,34 @@ test "a file with a misspelled field is refused, and not opened with that field'
   }
 
   expect tab.is_disabled("Undo")
+}
+
+// This was saved before turns could be gentle. It has a short gap, a turn that's given up, two
+// detours and an urgent clip.
+const file_before_gentle = `{"mission":{"altitude":500,"inclination":80,"node_longitude":-15,`
+  + `"orbits":2,"sun_latitude":1,"sun_longitude":55,"earth_latitude":0,"earth_longitude":0,`
+  + `"turn_rate":0.20,"keep_out":35,"trusts_shadow":false,"recorder":20000,"camera_rate":10,`
+  + `"downlink_rate":20,"lock_on":30,"least_elevation":0},"schedule":{"clips":[`
+  + `{"id":1,"target":{"crater":"plato"},"start":600,"end":2000,"roll":0,"is_urgent":false},`
+  + `{"id":2,"target":"earth","start":2500,"end":3900,"roll":-90,"is_urgent":false},`
+  + `{"id":7,"target":"earth","start":3950,"end":4000,"roll":0,"is_urgent":false},`
+  + `{"id":3,"target":{"crater":"tycho"},"start":7600,"end":8600,"roll":0,`
+  + `"detour":{"sun_angle":10,"bearing":-40},"is_urgent":false},`
+  + `{"id":4,"target":{"crater":"copernicus"},"start":9300,"end":10500,"roll":0,"is_urgent":true},`
+  + `{"id":5,"target":"earth","start":11500,"end":12900,"roll":150,"is_urgent":false},`
+  + `{"id":6,"target":{"crater":"clavius"},"start":17000,"end":18300,"roll":0,`
+  + `"detour":{"sun_angle":60,"bearing":90},"is_urgent":false}]}}`
+
+test "a file from before gentle turns is exported byte for byte as it was then" {
+  set_time_limit(120s)
+  tab = open_tab("/")
+  open_file(tab, file_before_gentle)
+  expect tab.count(css(".clip")) == 7
+  tab.click("Export")
+  tab.click("Download sequence (CSV)")
+  tab.click("Download every second (CSV)")
+  expect tab.downloads().map(file => codec.hex(sha256.sha256(file.text()))) == [
+    "d84e498f403c5255d8cb0a3ea195d98e7832fc04e8a50c266e9b98d0f5307e81",
+    "f8a66d8974fe20f9b7b85ea3092b4f644ca6f83f565efcc077d37b8136a7805d",
+  ]
 }

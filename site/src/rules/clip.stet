@@ -14,8 +14,9 @@ pub Target is Json
 // A place in the sky that the camera passes through, in degrees from the Sun and around it.
 pub data Detour is Json { sun_angle: SunAngle, bearing: Bearing }
 
-// `roll` is about the instrument that's aimed. `detour` belongs to the turn that leads to this
-// clip. `is_urgent` sends a crater's pictures before all others, and means nothing for a downlink.
+// `roll` is about the instrument that's aimed. `detour` and `is_gentle` belong to the turn that
+// leads to this clip. `is_urgent` sends a crater's pictures before all others, and means nothing
+// for a downlink.
 pub data Clip is Json {
   key id: Int,
   target: Target,
@@ -24,6 +25,7 @@ pub data Clip is Json {
   roll: Bearing = 0,
   detour: Detour? = none,
   is_urgent: Bool = false,
+  is_gentle: Bool = false,
 } where start < end
 
 pub fn Target.label(self) -> Text {

@@ -1,6 +1,6 @@
 import ./attitude { Attitude }
 import ./clip { Clip, Detour }
-import ./flight { fly_turn }
+import ./flight { fly_flat_out }
 import ./track { Track }
 import ./turn { Route, Turn }
 import ./world { World }
@@ -49,10 +49,11 @@ fn looks_clear(world: World, from: Attitude, route: Route, least_angle: F64) -> 
   true
 }
 
-// An option is flown just as the real turn would be, so that the flight's own check agrees.
+// An option is flown along the real turn's path, so that the flight's own check agrees. A gentle
+// turn has the same path, and could have hours of seconds to check.
 fn stays_clear(world: World, turn: Turn, least_angle: F64) -> Bool {
   var track = Track(turn.from, world.limit())
-  fly_turn(edit track, turn, turn.needed())
+  fly_flat_out(edit track, turn, turn.needed())
   for second in 0..track.seconds() {
     (from, to) = (track.attitudes[second], track.attitudes[second + 1])
     if world.closest_to_sun(from, to) < least_angle { return false }

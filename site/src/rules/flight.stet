@@ -53,7 +53,7 @@ pub spec fn start_of(steps: [Step], place: Int) -> Int {
 pub spec fn is_step_of(step: Step, turn: Turn) -> Bool {
   identical(step.activity, Activity.turn(turn))
     and step.span.start == turn.start
-    and step.span.end == min(turn.start + turn.needed(), turn.clip.end)
+    and step.span.end == min(turn.start + turn.seconds(), turn.clip.end)
 }
 
 pub spec fn missing_in(step: Step) -> Int {
@@ -160,7 +160,7 @@ pub fn Flight.rate_at(self, second: Int) -> F64 {
 // The degrees that are flown in a turn. If it's given up, they're followed by all that it needed.
 pub fn Flight.show_degrees(self, turn: Turn) -> Text {
   (span, whole) = (turn.span(), "{turn.route.degrees().to_fixed(0)}°")
-  if span.seconds() == turn.needed() { return whole }
+  if span.seconds() == turn.seconds() { return whole }
   flown = List.filled_by(span.seconds(), i => @rate_at(span.start + i)).sum()
   "{flown.to_fixed(0)}° of {whole}"
 }
@@ -172,10 +172,15 @@ pub fn Flight.fastest_rate(self, span: Span) -> F64 {
 }
 
 // Flies a turn on a track that has reached the turn's start, for at most `seconds`.
-pub fn fly_turn(edit track: Track, turn: Turn, seconds: Int) {
+pub fn fly_flat_out(edit track: Track, turn: Turn, seconds: Int) {
   (start, route) = (track.seconds(), turn.route)
   track.steer_until(start + min(route.first.seconds, seconds), route.first.goal)
   track.steer_until(start + min(turn.needed(), seconds), route.last.goal)
+}
+
+fn fly_gently(edit track: Track, turn: Turn) {
+  track.glide_until(turn.start + turn.seconds_to_detour(), turn.route.first.goal)
+  track.glide_until(turn.clip.start, turn.route.last.goal)
 }
 
 // The craft starts ready for its first clip. With no clips, it keeps its back to the Sun.
@@ -191,7 +196,12 @@ fn Flight.turn_to(edit self, clip: Clip) {
   claim identical(@track.limit, old @track.limit)
 
   turn = Turn(@world, @track.latest(), @seconds(), clip)
-  fly_turn(edit @track, turn, clip.end - turn.start)
+  if turn.is_spread() {
+    fly_gently(edit @track, turn)
+  } else {
+    fly_flat_out(edit @track, turn, clip.end - turn.start)
+  }
+
   record(edit @steps, turn.start, @track.seconds(), :turn(turn))
   @turns.push(turn)
 }

@@ -2,6 +2,7 @@ import ./clip { Clip, Detour, Second, Target }
 import ./plan { Plan }
 import ./mission { Bearing, Mission }
 import ./moon { Crater }
+import ./sample
 import ./schedule { Schedule }
 
 pub fn downlink(id: Int, start: Second, end: Second) -> Clip {
@@ -26,6 +27,14 @@ pub fn rolled(id: Int, start: Second, end: Second, roll: Bearing) -> Clip {
   Clip { ..downlink(id, start, end), roll }
 }
 
+pub fn gentle(clip: Clip) -> Clip { Clip { ..clip, is_gentle: true } }
+
+// The sample, with a gentle turn to one of its clips.
+pub fn gentle_sample(id: Int, detour: Detour? = none) -> Plan {
+  clip = sample.plan().schedule.get(id) else panic("the sample has no such clip")
+  sample.plan().with_clip(Clip { ..gentle(clip), detour }) else panic("it has the same times")
+}
+
 // This mission's answers can be worked out by hand. A lap takes 7067.46 s and starts on the line to
 // Earth, the craft turns 1° a second, and a downlink with a roll of 90° looks straight at the Sun.
 pub const plain = Mission {
@@ -46,7 +55,14 @@ pub fn plan_of(clips: [Clip], mission: Mission = plain) -> Plan {
 }
 
 // A generated clip, whose times are counted from the one before it.
-pub data Sketch { gap: u8, length: u8, target: Target, roll: Bearing, detour: Detour? }
+pub data Sketch {
+  gap: u8,
+  length: u8,
+  target: Target,
+  roll: Bearing,
+  detour: Detour?,
+  is_gentle: Bool,
+}
 
 // One lap and six clips keep a generated flight quick to fly.
 pub fn sketched(mission: Mission, sketches: [Sketch]) -> Plan {
@@ -61,6 +77,7 @@ pub fn sketched(mission: Mission, sketches: [Sketch]) -> Plan {
       end,
       roll: sketch.roll,
       detour: sketch.detour,
+      is_gentle: sketch.is_gentle,
     })
   }
 

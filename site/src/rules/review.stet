@@ -60,7 +60,7 @@ pub fn Review.new(flight: Flight) -> Review {
 
   // There's no contact in a turn, or in the seconds that it takes from its clip.
   claim every turn in flight.turns {
-    every second in turn.start..min(turn.start + turn.needed(), turn.clip.end) {
+    every second in turn.start..min(turn.start + turn.seconds(), turn.clip.end) {
       not spans.covers(result.contacts, second)
     }
   }

@@ -37,7 +37,7 @@ pub fn entries(flight: Flight) -> List<Entry> {
     invariant end_of(listed) == start_of(flight.steps, place)
 
     // A detour is written as two entries, so that each turn in the file is about a single axis.
-    first_leg = if step.activity is :turn(turn) { turn.route.first.seconds } else { 0 }
+    first_leg = if step.activity is :turn(turn) { turn.seconds_to_detour() } else { 0 }
     corner = min(step.span.start + first_leg, step.span.end)
     if step.span.start < corner {
       listed.push(Entry(flight, review, Span { ..step.span, end: corner }, "Turn to detour"))

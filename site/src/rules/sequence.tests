@@ -1,5 +1,5 @@
 import ./clip { Clip, Detour }
-import ./helpers { Sketch, plain, plan_of, rolled, sketched }
+import ./helpers { Sketch, gentle, gentle_sample, plain, plan_of, rolled, sketched }
 import ./mission { Mission }
 import ./plan { Plan }
 import ./reference { Axes, closest_on_path, is_earth_ever_behind_moon, is_sun_behind_moon }
@@ -251,4 +251,48 @@ test "the file of every second ends with what's aboard at each row's instant" {
   expect rows[0][7..] == ["qz", "aboard_mbit"]
   expect [0, 2000, 2774, 2775, 3474, 10_500, 18_993].map(second => rows[1 + second][8])
     == ["0", "14000", "14000", "13980", "0", "22000", "13000"]
+}
+
+// The rows that start between two seconds.
+fn rows_between(plan: Plan, start: Int, end: Int) -> List<Text> {
+  expect_true_steps(plan)
+  entries(Flight(plan))
+    .filter(entry => start <= entry.start < end)
+    .map(entry => "{entry.start} {entry.end} {entry.action}")
+}
+
+test "a gentle turn is one row with no hold, and the file of every second follows it" {
+  set_time_limit(120s)
+  expect rows_between(gentle_sample(3), 3900, 7600) == ["3900 7600 Turn to Tycho"]
+  expect attitude_rows(sample.plan())[5750][1] == "56.739"
+  expect attitude_rows(gentle_sample(3))[5750][1] == "108.758"
+  expect rows_between(gentle_sample(4), 8600, 9300) == ["8600 9300 Turn to Copernicus"]
+  expect attitude_rows(gentle_sample(4))[8950][1] == "97.375"
+}
+
+test "a gentle turn through the Sun is in it for longer" {
+  set_time_limit(120s)
+  expect rows_between(gentle_sample(6), 12_900, 17_000) == ["12900 17000 Turn to Clavius"]
+  expect Review(Flight(gentle_sample(6))).glare == [Span { start: 14_103, end: 14_103 + 2178 }]
+  expect_true_attitudes(gentle_sample(6))
+}
+
+test "a gentle detour's two rows share the gap by their angles" {
+  set_time_limit(120s)
+  plan = gentle_sample(6, detour: Detour { sun_angle: 60, bearing: 90 })
+  expect rows_between(plan, 12_900, 17_000)
+    == ["12900 14659 Turn to detour", "14659 17000 Turn to Clavius"]
+  flight = Flight(plan)
+  expect [(12_900, 14_659), (14_659, 17_000)].map(((from, to)) => {
+    Axes(flight.attitude(from)).degrees_to(Axes(flight.attitude(to))).to_fixed(1)
+  }) == ["64.0", "85.2"]
+
+  expect Review(flight).glare.is_empty()
+}
+
+test "a gentle roll between downlinks isn't contact, and with no rotation it's a hold" {
+  (roll, action) = each((-30, "Turn to Earth"), (-90, "Hold"))
+  plan = plan_of([rolled(1, 1000, 1200, -90), gentle(rolled(2, 2200, 2400, roll))], Mission {})
+  expect rows_between(plan, 1200, 2200) == ["1200 2200 {action}"]
+  expect spans.total(Review(Flight(plan)).contacts) == 400
 }

@@ -41,3 +41,14 @@ pub fn Track.steer_until(edit self, second: Int, goal: Attitude) {
 
   while @seconds() < second { @steer(goal) }
 }
+
+// Takes the same way to `goal`, at the steady rate that arrives at `second`.
+pub fn Track.glide_until(edit self, second: Int, goal: Attitude) {
+  claim @seconds() == max(old @seconds(), second) and @continues(old self)
+
+  (start, from) = (@seconds(), @latest())
+  degrees = from.degrees_to(goal)
+  while @seconds() < second {
+    @steer(from.toward(goal, degrees * F64(@seconds() + 1 - start) / F64(second - start)))
+  }
+}

@@ -5,7 +5,7 @@ import ./spans { Span }
 import ./vector { Vector }
 import ./world { World }
 
-// A rotation about one axis, at the craft's limit.
+// A rotation about one axis, and the seconds that it needs at the craft's limit.
 pub data Leg { goal: Attitude, angle: Microdegrees, seconds: Size }
 
 // The first leg goes to the detour, and is empty if there's none.
@@ -55,9 +55,21 @@ pub fn Turn.needed(self) -> Int {
   if @missing > 0 { @gap() + @missing } else { @route.seconds() }
 }
 
+// A gentle turn is spread over its gap, unless the gap is too short or there's no rotation to make.
+pub fn Turn.is_spread(self) -> Bool { @clip.is_gentle and @missing == 0 and @needed() > 0 }
+
+// How long the turn takes, if it isn't given up.
+pub fn Turn.seconds(self) -> Int {
+  if @is_spread() { @gap() } else { @needed() }
+}
+
+pub fn Turn.seconds_to_detour(self) -> Int {
+  if @is_spread() { @route.first_share(@gap()) } else { @route.first.seconds }
+}
+
 // The seconds that are flown. A turn that outlasts its clip is given up when that ends.
 pub fn Turn.span(self) -> Span {
-  Span { start: @start, end: min(@start + @needed(), @clip.end) }
+  Span { start: @start, end: min(@start + @seconds(), @clip.end) }
 }
 
 pub fn Turn.overrun(self) -> Span { Span { start: @clip.start, end: @clip.start + @missing } }
@@ -80,6 +92,14 @@ pub fn Route.new(world: World, from: Attitude, clip: Clip, arrival: Int) -> Rout
 
 pub fn Route.seconds(self) -> Int { @first.seconds + @last.seconds }
 pub fn Route.degrees(self) -> F64 { pace.to_degrees(@first.angle + @last.angle) }
+
+// The first leg's part of a gap that the two share by their angles. That's the nearest whole
+// second, or the other one beside it if a leg would have less than it needs at the limit.
+fn Route.first_share(self, gap: Int) -> Int {
+  whole = @first.angle + @last.angle
+  nearest = (gap * @first.angle + whole / 2) / whole
+  nearest.clamp(@first.seconds, gap - @last.seconds)
+}
 
 // A leg gets the fewest whole seconds in which the limit covers its whole rotation.
 spec fn Leg.is_timed_from(self, from: Attitude, rate: Int) -> Bool {

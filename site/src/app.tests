@@ -22,7 +22,7 @@ test "a damaged saved plan is reported" {
 test "the keys do what Help says" {
   tab = open_tab("/")
   tab.click("Help")
-  expect tab.is_visible("Forward a minute")
+  expect tab.is_visible("Forward a minute") and tab.has_text(css("dialog"), "switch on Gentle")
   tab.click("Close")
   for key in ["l", "l", "j", ".", ".", ","] { tab.press(key) }
   expect tab.value("Time") == "1061"

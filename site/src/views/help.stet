@@ -22,6 +22,11 @@ pub view Help() {
             "short, the turn runs into that clip, and the missing seconds are hatched."
           </p>
           <p>
+            "To spare the reaction wheels, select a turn and switch on Gentle. It then takes the "
+            "same path at a steady rate that fills the gap, and its block is hollow. Any Sun on "
+            "that path lasts longer. If the gap is too short, it still goes at the limit."
+          </p>
+          <p>
             "The round map is the whole sky, with the Sun in the middle. The camera has to stay out "
             "of the red circle. Select a turn and drag on the map to give it a detour."
           </p>

@@ -1,7 +1,7 @@
 // The sample's times here were worked out separately, with rotation matrices.
 import test_tabs { BrowserTab, css, open_tab, role, wait }
 import ../rules/clip { Clip, Detour }
-import ../rules/helpers { plain, plan_of, rolled }
+import ../rules/helpers { gentle_sample, plain, plan_of, rolled }
 import ../rules/mission { Mission }
 import ./page_helpers
 
@@ -89,4 +89,15 @@ test "the Recorder lane draws the fill, and marks the seconds that lose pictures
     if 10_300.0 < x < 11_520.0 { expect y == 0.0 }
     if x > 18_300.0 { expect y == 35.0 }
   }
+}
+
+test "a gentle turn's block, its rate and its Sun are drawn over their own seconds" {
+  tab = page_helpers.open_plan(gentle_sample(6))
+  expect_drawn(tab, ".turn.gentle", [(12_900.0, 17_000.0)])
+  expect_drawn(tab, ".sun-lane .glare", [(14_103.0, 16_281.0)])
+
+  // 127.3° in 4100 s is 15.5% of the limit.
+  expect graph_of(tab, ".rate-lane").all(((x, y)) => y == 84.5 or not (12_930.0 < x < 16_970.0))
+  dips = graph_of(tab, ".sun-lane").filter(((_, y)) => y > 180.0 - 35.0)
+  expect dips.size >= 2178 / 28 and dips.all(((x, _)) => 14_080.0 < x < 16_300.0)
 }

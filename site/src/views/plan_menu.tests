@@ -41,6 +41,17 @@ test "an urgent mark comes back from a file" {
   expect tab.texts(css(".urgent strong")) == ["Copernicus"]
 }
 
+test "a gentle turn comes back from a file" {
+  tab = open_tab("/")
+  tab.click(block("Turn to Copernicus"))
+  tab.click("Gentle")
+  choose(tab, "Save to a file")
+  choose(tab, "Clear the timeline")
+  open_file(tab, tab.downloads()[0].text())
+  expect tab.attribute(css(".gentle"), "aria-label")
+    == "Turn to Copernicus, 2:23:20 – 2:35:00, gentle"
+}
+
 test "a file with an impossible mission changes nothing" {
   tab = open_tab("/")
   open_file(tab, json.encode(sample.plan()).replace(`"altitude":500`, `"altitude":-5`))
@@ -120,6 +131,7 @@ test "a file from before gentle turns is exported byte for byte as it was then" 
   tab = open_tab("/")
   open_file(tab, file_before_gentle)
   expect tab.count(css(".clip")) == 7
+  expect saved_plan(tab).schedule.clips.all(clip => not clip.is_gentle)
   tab.click("Export")
   tab.click("Download sequence (CSV)")
   tab.click("Download every second (CSV)")

@@ -56,6 +56,13 @@ button .whole { position: relative; z-index: 1; justify-content: center; pointer
   cursor: pointer;
 }
 
+.turn.gentle {
+  background: none;
+  box-shadow: inset 0 0 0 1px var(--turn);
+  color: var(--turn);
+  text-shadow: 0 0 2px var(--space), 0 0 2px var(--space);
+}
+
 .missing {
   top: 22px;
   left: min(var(--start), 100% - 2px);

@@ -99,9 +99,10 @@ fn grip_at(event: PointerEvent) -> Grip {
 view TurnBlock(turn: Turn) {
   <button
     class="plain turn"
+    class.gentle={turn.clip.is_gentle}
     style.left="{percent(turn.start)}%"
     style.width="{percent(turn.span().seconds())}%"
-    aria-label="{turn.title()}, {clock.show_span(turn.span())}"
+    aria-label="{turn.title()}, {clock.show_span(turn.span())}{if turn.clip.is_gentle { ", gentle" } else { "" }}"
     aria-pressed={selection.turn?.clip.id == turn.clip.id}
     on.pointerdown={event.stop_propagation()}
     on.click={selection.select_turn(turn)}

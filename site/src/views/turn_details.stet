@@ -13,6 +13,7 @@ pub view TurnDetails(turn: Turn) {
 
   <h2>{turn.title()}</h2>
   <Figures turn={turn}/>
+  <GentleSwitch turn={turn}/>
   <Findings findings={findings}/>
   if turn.clip.detour is some(detour) {
     <DetourFields detour={detour} on.reroute={planner.put(Clip { ..turn.clip, detour: value })}/>
@@ -29,6 +30,11 @@ pub view TurnDetails(turn: Turn) {
 
 view Figures(turn: Turn) {
   closest = sunlight.closest_angle(planner.flight, turn.span())
+  rate = if turn.clip.is_gentle {
+    planner.flight.fastest_rate(turn.span()).to_fixed(3)
+  } else {
+    "{planner.world.mission.turn_rate}"
+  }
 
   <dl class="figures">
     <div><dt>"Needs"</dt><dd>"{turn.needed()} s"</dd></div>
@@ -39,9 +45,31 @@ view Figures(turn: Turn) {
       <div><dt>"Spare"</dt><dd class="good">"{turn.gap() - turn.needed()} s"</dd></div>
     }
     <div><dt>"Rotation"</dt><dd>"{turn.route.degrees().to_fixed(1)}°"</dd></div>
-    <div><dt>"Rate"</dt><dd>"{planner.world.mission.turn_rate}°/s"</dd></div>
+    <div><dt>"Rate"</dt><dd>"{rate}°/s"</dd></div>
     <div><dt>"Closest to Sun"</dt><dd>"{sunlight.show_angle(closest)}°"</dd></div>
   </dl>
+}
+
+view GentleSwitch(turn: Turn) {
+  <div class="row">
+    <label>
+      <input
+        type="checkbox"
+        role="switch"
+        aria-describedby="gentle-hint"
+        checked={turn.clip.is_gentle}
+        on.change={planner.put(Clip { ..turn.clip, is_gentle: checked })}
+      />
+      "Gentle"
+    </label>
+    <span id="gentle-hint" class="hint">
+      if turn.missing > 0 {
+        "Has no effect on a short gap."
+      } else {
+        "Spreads the turn over its gap."
+      }
+    </span>
+  </div>
 }
 
 view DetourFields(detour: Detour, on.reroute: Detour?) {

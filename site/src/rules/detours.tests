@@ -1,6 +1,7 @@
 import ./flight { Flight }
-import ./helpers { Sketch, plan_of, rolled, sketched }
+import ./helpers { Sketch, gentle_sample, plan_of, rolled, sketched }
 import ./mission { Mission }
+import ./sample
 import ./sunlight
 
 test "a detour clears a turn that went straight through the Sun, and takes a little longer" {
@@ -10,6 +11,13 @@ test "a detour clears a turn that went straight through the Sun, and takes a lit
     Flight(plan_of([first, Clip { ..second, detour: suggest(direct.world, direct.turns[0]) }]))
   expect not sunlight.glare(direct).is_empty() and direct.turns[0].needed() == 120
   expect sunlight.glare(detoured).is_empty() and 120 < detoured.turns[0].needed() < 180
+}
+
+test "a gentle turn gets the same detour, which clears it too" {
+  (flight, ordinary) = (Flight(gentle_sample(6)), Flight(sample.plan()))
+  detour = suggest(flight.world, flight.turns[4])
+  expect detour == suggest(ordinary.world, ordinary.turns[4])
+  expect sunlight.glare(Flight(gentle_sample(6, detour: detour))).is_empty()
 }
 
 test "no detour helps a turn that ends in the Sun" {

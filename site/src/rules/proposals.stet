@@ -5,11 +5,12 @@ import ./clip { Clip }
 import ./detours
 import ./flight { Flight }
 import ./openings
+import ./pace
 import ./plan { Plan }
 import ./recorder { Shortfall }
 import ./review { Review }
 import ./spans { Span }
-import ./turn { Route }
+import ./turn { Leg, Route }
 
 // `in_view` has the seconds with Earth in view, and `sunless` those that have to stay clear of the
 // Sun.
@@ -88,37 +89,45 @@ fn Search.fit(self, gap: Gap, draft: Clip) -> Fit? {
   way_in = Route(world, from, draft, gap.span.start)
 
   // With no clip to follow, the craft holds the downlink's attitude.
-  way_on = Route(world, aimed, gap.next else Clip { ..draft, detour: none }, gap.span.end)
+  next = gap.next else Clip { ..draft, detour: none }
+  way_on = Route(world, aimed, next, gap.span.end)
   clip = try draft.with_times(gap.span.start + way_in.seconds(), gap.span.end - way_on.seconds())
   saved = @saved_by(clip.span())
   if saved == 0 { return none }
   Fit {
     clip,
     saved,
-    margin_in: @route_margin(from, way_in, Span { ..gap.span, end: clip.start }),
+    margin_in: @route_margin(from, way_in, Span { ..gap.span, end: clip.start }, clip),
     margin_on: min(
-      @leg_margin(aimed, aimed, clip.span()),
-      @route_margin(aimed, way_on, Span { ..gap.span, start: clip.end }),
+      @leg_margin(aimed, aimed, clip.span(), 0.0),
+      @route_margin(aimed, way_on, Span { ..gap.span, start: clip.end }, next),
     ),
   }
 }
 
-fn Search.route_margin(self, from: Attitude, route: Route, span: Span) -> F64 {
+// The span has just the seconds that the route to the clip needs.
+fn Search.route_margin(self, from: Attitude, route: Route, span: Span, clip: Clip) -> F64 {
   corner = span.start + route.first.seconds
   min(
-    @leg_margin(from, route.first.goal, Span { ..span, end: corner }),
-    @leg_margin(route.first.goal, route.last.goal, Span { ..span, start: corner }),
+    @leg_margin(from, route.first.goal, Span { ..span, end: corner }, @rate_of(route.first, clip)),
+    @leg_margin(route.first.goal, route.last.goal, Span { ..span, start: corner }, @rate_of(route.last, clip)),
   )
+}
+
+// Even with no seconds to spare, a gentle leg is a little slower, since it fills its last one.
+fn Search.rate_of(self, leg: Leg, clip: Clip) -> F64 {
+  if not clip.is_gentle or leg.seconds == 0 { return @flight.world.limit() }
+  pace.to_degrees(leg.angle) / F64(leg.seconds)
 }
 
 // How far a leg that starts with the span stays outside the keep-out, in the seconds that had no
 // Sun. It never relies on the Moon's shadow.
-fn Search.leg_margin(self, from: Attitude, goal: Attitude, span: Span) -> F64 {
+fn Search.leg_margin(self, from: Attitude, goal: Attitude, span: Span, rate: F64) -> F64 {
   world = @flight.world
   var closest = 180.0
   for part in spans.within(@sunless, span) {
-    first = from.toward(goal, world.limit() * F64(part.start - span.start))
-    last = from.toward(goal, world.limit() * F64(part.end - span.start))
+    first = from.toward(goal, rate * F64(part.start - span.start))
+    last = from.toward(goal, rate * F64(part.end - span.start))
     closest = min(closest, world.closest_to_sun(first, last))
   }
 

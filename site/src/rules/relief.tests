@@ -1,7 +1,8 @@
 import ./clip { Detour }
-import ./helpers { imaging, plain, plan_of, rolled }
+import ./helpers { gentle, imaging, plain, plan_of, rolled }
 import ./mission { Bearing, Mission }
 import ./sample
+import ./spans { Span }
 
 const plato = imaging(1, :plato, 600, 2000)
 const tycho = imaging(2, :tycho, 7600, 8600)
@@ -81,8 +82,28 @@ test "a downlink gets a detour of its own, if the straight way to its best roll 
   expect clip.detour is not none
 }
 
+test "a downlink that's added before a gentle turn leaves it gentle, and has an ordinary one" {
+  plan = plan_of([plato, gentle(tycho)], Mission { recorder: 15_000 })
+  (clip, after) = mend(plan, :lost(2)) else panic("there's room")
+  flight = Flight(plan.with_clip(clip) else panic("it fits"))
+  expect not clip.is_gentle and flight.turns[1].span() == Span { start: clip.end, end: 7600 }
+  expect after.recorder.total().lost == 0 and not after.has_serious_fault()
+}
+
+test "the search allows for a gentle turn that leaves the Sun a second later than a fast one" {
+  // Keeping the roll of 30° would save most. At the limit, the turn from there would be out of the
+  // Sun with 2 s to go, as the turn is now. But a gentle one has only 1.1 s to go.
+  mission = Mission { ..plain, altitude: 1000, turn_rate: 0.9, downlink_rate: 1, camera_rate: 100 }
+  clips = [
+    imaging(1, :theophilus, 0, 300),
+    rolled(2, 300, 1100, 30),
+    gentle(rolled(3, 1370, 12_852, 121)),
+  ]
+  expect mend(plan_of(clips, mission), :left_aboard) is not none
+}
+
 // A change to one of the sample's clips.
-data Visit { roll: Bearing, detour: Detour?, is_kept: Bool }
+data Visit { roll: Bearing, detour: Detour?, is_gentle: Bool, is_kept: Bool }
 type Visits = List<Visit> where it.size <= 6
 
 // Generated clips seldom see their craters, so these plans keep the sample's orbit and times.
@@ -95,7 +116,12 @@ fn varied(settings: Mission, visits: Visits) -> Plan {
     }
 
     if visit.is_kept {
-      clips.push(Clip { ..clip, roll: visit.roll, detour: visit.detour })
+      clips.push(Clip {
+        ..clip,
+        roll: visit.roll,
+        detour: visit.detour,
+        is_gentle: visit.is_gentle,
+      })
     }
   }
 

@@ -1,10 +1,13 @@
 // These follow a plan all the way to what the page says of it, so they cover the joins between the
 // flight and the review.
-import ./attitude { degrees_between }
-import ./flight { Flight, missing_before }
+import ./attitude { Attitude, degrees_between }
+import ./clip { Clip }
+import ./flight { Activity, Flight, is_step_of, missing_before }
 import ./plan { Plan }
 import ./review { Review }
 import ./spans
+import ./turn { Route, Turn }
+import ./world { World }
 
 // A plan that's exported with no warning keeps the Sun out of the camera, from its first instant to
 // its last.
@@ -52,6 +55,78 @@ pub proof fn no_warning_means_craters_are_tracked(plan: Plan, place: Int, second
           > 1e-6 {
       review.has_serious_fault()
     }
+  }
+}
+
+// A gentle turn with a rotation to make, and room for it, is one step from clip to clip. Any other
+// turn takes just the seconds that it needs, unless it's given up.
+pub proof fn only_gentle_turns_fill_their_gaps(plan: Plan, place: Int) {
+  spec clips = plan.schedule.clips
+  claim if Flight(plan) returns flight and flight.turns.get(place) is some(turn) {
+    (start, next) = (clips[place].end, clips[place + 1])
+    has_rotation = turn.route.first.angle + turn.route.last.angle > 0
+    end = if next.is_gentle and turn.missing == 0 and has_rotation {
+      next.start
+    } else {
+      min(start + turn.needed(), next.end)
+    }
+
+    end == start or any step in flight.steps {
+      identical(step.activity, Activity.turn(turn))
+        and step.span.start == start
+        and step.span.end == end
+    }
+  }
+
+  if Flight(plan) returns flight and flight.turns.get(place) is some(turn) {
+    prove flight.has_planned(turn)
+    prove turn.start == clips[place].end and turn.clip == clips[place + 1]
+    prove (turn.route.seconds() > 0) == (turn.route.first.angle + turn.route.last.angle > 0)
+    prove turn.needed() == 0 or any step in flight.steps { is_step_of(step, turn) }
+  }
+}
+
+// Its legs share the gap by their angles, to within a second, and neither has to break the limit.
+pub proof fn gentle_legs_share_the_gap(world: World, from: Attitude, start: Size, clip: Clip) {
+  claim if Turn(world, from, start, clip) returns turn {
+    (first, last) = (turn.route.first.angle, turn.route.last.angle)
+    if clip.is_gentle and turn.missing == 0 and first + last > 0 {
+      (gap, share) = (clip.start - start, turn.seconds_to_detour())
+      (share - 1) * (first + last) < gap * first < (share + 1) * (first + last)
+        and first <= share * world.rate
+        and last <= (gap - share) * world.rate
+    }
+  }
+
+  if Turn(world, from, start, clip) returns turn {
+    (first, last) = (turn.route.first, turn.route.last)
+    if clip.is_gentle and turn.missing == 0 and first.angle + last.angle > 0 {
+      prove turn.is_spread()
+      (gap, share) = (clip.start - start, turn.seconds_to_detour())
+      prove first.seconds <= share <= gap - last.seconds
+      prove first.seconds * world.rate <= share * world.rate
+      prove last.seconds * world.rate <= (gap - share) * world.rate
+    }
+  }
+}
+
+// From the same attitude, the switch changes neither a turn's route nor the seconds that it needs
+// or misses.
+pub proof fn the_switch_keeps_the_route(world: World, from: Attitude, start: Size, clip: Clip) {
+  claim if Turn(world, from, start, Clip { ..clip, is_gentle: false }) returns ordinary
+      and Turn(world, from, start, Clip { ..clip, is_gentle: true }) returns gentle {
+    identical(gentle.route, ordinary.route)
+      and gentle.missing == ordinary.missing
+      and gentle.needed() == ordinary.needed()
+  }
+
+  // Each is the first arrival that fits, so neither can be later than the other.
+  if Turn(world, from, start, Clip { ..clip, is_gentle: false }) returns ordinary
+      and Turn(world, from, start, Clip { ..clip, is_gentle: true }) returns gentle {
+    prove identical(Route(world, from, gentle.clip, clip.start + ordinary.missing), ordinary.route)
+    prove identical(Route(world, from, ordinary.clip, clip.start + gentle.missing), gentle.route)
+    prove gentle.missing <= ordinary.missing
+    prove ordinary.missing <= gentle.missing
   }
 }
 

@@ -110,7 +110,12 @@ fn Search.route_margin(self, from: Attitude, route: Route, span: Span, clip: Cli
   corner = span.start + route.first.seconds
   min(
     @leg_margin(from, route.first.goal, Span { ..span, end: corner }, @rate_of(route.first, clip)),
-    @leg_margin(route.first.goal, route.last.goal, Span { ..span, start: corner }, @rate_of(route.last, clip)),
+    @leg_margin(
+      route.first.goal,
+      route.last.goal,
+      Span { ..span, start: corner },
+      @rate_of(route.last, clip),
+    ),
   )
 }
 

@@ -1,6 +1,6 @@
 import ./attitude { Attitude, degrees_between }
 import ./clip { Clip, Detour }
-import ./pace { Microdegrees }
+import ./pace { Microdegrees, Rate }
 import ./spans { Span }
 import ./vector { Vector }
 import ./world { World }
@@ -20,6 +20,8 @@ pub data Turn { from: Attitude, start: Size, clip: Clip, route: Route, missing: 
 pub spec fn Turn.is_timed_in(self, world: World) -> Bool {
   on_time = @clip.start + @missing
   identical(@route, Route(world, @from, @clip, on_time))
+    and @route.first.is_timed_at(world.rate)
+    and @route.last.is_timed_at(world.rate)
     and @start + @route.first.seconds + @route.last.seconds <= on_time
     and every arrival in @clip.start..on_time {
       route = Route(world, @from, @clip, arrival)
@@ -96,15 +98,45 @@ pub fn Route.degrees(self) -> F64 { pace.to_degrees(@first.angle + @last.angle) 
 // The first leg's part of a gap that the two share by their angles. That's the nearest whole
 // second, or the other one beside it if a leg would have less than it needs at the limit.
 fn Route.first_share(self, gap: Int) -> Int {
+  spec angle = @first.angle + @last.angle
+  spec fits = angle > 0 and gap >= @seconds()
+  claim if fits { @first.seconds <= result <= gap - @last.seconds }
+  claim every rate: Rate {
+    if fits and @first.is_timed_at(rate) and @last.is_timed_at(rate) {
+      (result - 1) * angle < gap * @first.angle < (result + 1) * angle
+    }
+  } by {
+    if fits and @first.is_timed_at(rate) and @last.is_timed_at(rate) {
+      share_is_nearly_enough(@first, @last, rate, gap)
+      share_is_nearly_enough(@last, @first, rate, gap)
+    }
+  }
+
   whole = @first.angle + @last.angle
   nearest = (gap * @first.angle + whole / 2) / whole
   nearest.clamp(@first.seconds, gap - @last.seconds)
 }
 
+// A leg's exact share of a gap that fits is less than a second short of what it needs.
+proof fn share_is_nearly_enough(leg: Leg, other: Leg, rate: Rate, gap: Int) {
+  require leg.is_timed_at(rate), other.is_timed_at(rate)
+  require leg.angle + other.angle > 0, gap >= leg.seconds + other.seconds
+  claim (leg.seconds - 1) * (leg.angle + other.angle) < gap * leg.angle
+
+  if leg.seconds > 0 {
+    prove (leg.seconds - 1) * other.angle <= (leg.seconds - 1) * rate * other.seconds
+    prove (leg.seconds - 1) * rate * other.seconds <= leg.angle * other.seconds
+    prove (leg.seconds + other.seconds) * leg.angle <= gap * leg.angle
+  }
+}
+
 // A leg gets the fewest whole seconds in which the limit covers its whole rotation.
 spec fn Leg.is_timed_from(self, from: Attitude, rate: Int) -> Bool {
-  (degrees_between(from, @goal) * 1e6).round().to_int() == some(Int(@angle))
-    and (@seconds - 1) * rate < @angle <= @seconds * rate
+  (degrees_between(from, @goal) * 1e6).round().to_int() == some(Int(@angle)) and @is_timed_at(rate)
+}
+
+spec fn Leg.is_timed_at(self, rate: Int) -> Bool {
+  (@seconds - 1) * rate < @angle <= @seconds * rate
 }
 
 fn Leg.new(world: World, from: Attitude, goal: Attitude) -> Leg {

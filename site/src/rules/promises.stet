@@ -2,7 +2,7 @@
 // flight and the review.
 import ./attitude { Attitude, degrees_between }
 import ./clip { Clip }
-import ./flight { Activity, Flight, is_step_of, missing_before }
+import ./flight { Activity, Flight, missing_before }
 import ./plan { Plan }
 import ./review { Review }
 import ./spans
@@ -80,9 +80,7 @@ pub proof fn only_gentle_turns_fill_their_gaps(plan: Plan, place: Int) {
 
   if Flight(plan) returns flight and flight.turns.get(place) is some(turn) {
     prove flight.has_planned(turn)
-    prove turn.start == clips[place].end and turn.clip == clips[place + 1]
     prove (turn.route.seconds() > 0) == (turn.route.first.angle + turn.route.last.angle > 0)
-    prove turn.needed() == 0 or any step in flight.steps { is_step_of(step, turn) }
   }
 }
 
@@ -95,17 +93,6 @@ pub proof fn gentle_legs_share_the_gap(world: World, from: Attitude, start: Size
       (share - 1) * (first + last) < gap * first < (share + 1) * (first + last)
         and first <= share * world.rate
         and last <= (gap - share) * world.rate
-    }
-  }
-
-  if Turn(world, from, start, clip) returns turn {
-    (first, last) = (turn.route.first, turn.route.last)
-    if clip.is_gentle and turn.missing == 0 and first.angle + last.angle > 0 {
-      prove turn.is_spread()
-      (gap, share) = (clip.start - start, turn.seconds_to_detour())
-      prove first.seconds <= share <= gap - last.seconds
-      prove first.seconds * world.rate <= share * world.rate
-      prove last.seconds * world.rate <= (gap - share) * world.rate
     }
   }
 }

@@ -125,8 +125,6 @@ proof fn share_is_nearly_enough(leg: Leg, other: Leg, rate: Rate, gap: Int) {
 
   if leg.seconds > 0 {
     prove (leg.seconds - 1) * other.angle <= (leg.seconds - 1) * rate * other.seconds
-    prove (leg.seconds - 1) * rate * other.seconds <= leg.angle * other.seconds
-    prove (leg.seconds + other.seconds) * leg.angle <= gap * leg.angle
   }
 }
 

@@ -1,5 +1,5 @@
 import test_tabs { css, open_tab }
-import ./rules/helpers { imaging, plain, plan_of, rolled }
+import ./rules/helpers { gentle, imaging, plain, plan_of, rolled }
 import ./rules/mission { Mission }
 import ./views/page_helpers { block, open_plan, saved_plan }
 
@@ -85,6 +85,19 @@ test "the longest mission, full of slow turns, is checked and exported to its la
   tab.click("Export")
   tab.click("Download every second (CSV)")
   expect tab.downloads()[0].text().lines().size == 1 + 77_112
+}
+
+test "a gentle turn that lasts a whole day gets a detour, and is exported to its last second" {
+  set_time_limit(120s)
+
+  // The camera rolls 120° in 86,398 s, and half of that is inside the keep-out.
+  tab = open_plan(plan_of([rolled(1, 0, 1, 30), gentle(rolled(2, 86_399, 86_400, 150))]))
+  expect tab.texts(css(".totals dd"))[..2] == ["43200 s", "0 s"]
+  tab.click("Add a detour")
+  expect tab.texts(css(".totals dd"))[..2] == ["0 s", "0 s"] and tab.is_checked("Gentle")
+  tab.click("Export")
+  tab.click("Download every second (CSV)")
+  expect tab.downloads()[0].text().lines().size == 1 + 86_401
 }
 
 test "the longest mission, at the highest rates, gets a downlink that empties the recorder" {

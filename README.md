@@ -47,9 +47,9 @@ An ordinary turn goes at the rate limit, and then waits. A gentle one spares the
 - **Showing.** Its block on the timeline is hollow, and covers the time that it takes. Under Details,
   Rate is the rate that's flown, or the faster leg's, to three decimals. Needs, Gap and Spare read as
   they would with the switch off. The exported files keep their columns and their rows' names.
-- **Always,** making a turn gentle changes neither its path nor the attitudes in any clip. It does
-  change how long the path's Sun is in the camera, and when. A plan with no gentle turn flies and
-  exports exactly as it did before there was a switch.
+- **Always,** making a turn gentle changes neither its path nor the attitudes in any clip. But any
+  Sun on that path is in the camera for longer, and at other times. A plan with no gentle turn flies
+  and exports exactly as it did before there was a switch.
 
 ## Getting the pictures home
 
@@ -82,7 +82,7 @@ all read one list of attitudes, with one for each second.
   and the code panics if it's over the limit by more than a millionth of a degree.
 - *Proved:* nothing gets into the list without that check, and the limit is the mission's. The
   claim has its own copy of the formula and of the millionth, so the check can't drift from them.
-  Each leg of a turn is given the fewest whole seconds that the limit allows for its rotation.
+  What a leg of a turn needs is the fewest whole seconds that the limit allows for its rotation.
 - *Only tested:* that the formula is right, that the check never trips, and that the craft is drawn
   from the list.
 
@@ -93,6 +93,16 @@ all read one list of attitudes, with one for each second.
   Missing total is their sum.
 - *Only tested:* the attitude that a clip or a detour asks for, that a turn ends on target, and
   that the timeline, the panels and the sequence show the missing seconds.
+
+**A gentle turn uses its whole gap, on the same path.**
+- *Proved:* if it has a rotation to make and no missing seconds, it's one step of the flight, from
+  the end of one clip to the start of the next. Any other turn takes just the seconds that it needs,
+  unless it's given up. The legs' shares of the gap are within a second of their angles' proportion,
+  and each is enough at the limit. From a given attitude, the switch changes neither the attitudes
+  that the legs aim for, nor the seconds that are needed or missing.
+- *Only tested:* that each leg is flown in its share, at a steady rate, along the ordinary path,
+  and that no attitude outside the gap changes. The tests fly generated plans both ways, and compare
+  every second. That a plan with no gentle turn exports as before is tested on one saved file.
 
 **Sun checks cover each second of the turns as well as the clips.**
 - *Proved:* the list has every second of the timeline. A second is flagged exactly when the camera's
@@ -178,6 +188,9 @@ The brief leaves these open.
 - The sequence's findings list a loss on its clip's row, and what's left aboard on the last row. The
   dialog's preview leaves out the four amounts, as it does the quaternions.
 - A turn has at most one detour, which stays with the clip that it leads to.
+- A turn's block is hollow, and its Rate has three decimals, whenever its switch is on, even if its
+  gap is too short. A new clip's turn is ordinary, including one that a button adds. The turn after
+  it stays gentle, in the time that's left.
 - A plan with faults can be exported, and the sequence lists them. Sun in the camera, a short gap
   and a pass that's too fast bring a warning. The others only waste time or pictures, and don't.
 - The sequence gives only a row's two ends. **An Image row is tracked, not interpolated,** since

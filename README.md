@@ -72,9 +72,10 @@ An ordinary turn goes at the rate limit, and then waits. A gentle one spares the
 
 ## The rules, and how they're checked
 
-The proofs stop at the trigonometry, and at the values that are handed to the page or written to a
-file. They say nothing of a call that panics or never ends. rules/promises.stet follows the main
-ones from a plan to its verdict.
+The proofs stop at the trigonometry, so it's only tested that an attitude really aims at its crater,
+Earth or a detour. They also stop at the values that are handed to the page or written to a file,
+and say nothing of a call that panics or never ends. rules/promises.stet follows the main ones from
+a plan to its verdict.
 
 **A turn is never drawn faster than the craft's limit.** The pictures, the checks and the exports
 all read one list of attitudes, with one for each second.
@@ -91,15 +92,15 @@ all read one list of attitudes, with one for each second.
   wherever the craft then is. The gap would be long enough with the missing seconds added, and not
   with any fewer. Each short gap has a finding with those seconds, no other gap has one, and the
   Missing total is their sum.
-- *Only tested:* the attitude that a clip or a detour asks for, that a turn ends on target, and
+- *Only tested:* that a turn lasts as long as its legs need together, that it ends on target, and
   that the timeline, the panels and the sequence show the missing seconds.
 
 **A gentle turn uses its whole gap, on the same path.**
-- *Proved:* if it has a rotation to make and no missing seconds, it's one step of the flight, from
-  the end of one clip to the start of the next. Any other turn takes just the seconds that it needs,
-  unless it's given up. The legs' shares of the gap are within a second of their angles' proportion,
-  and each is enough at the limit. From a given attitude, the switch changes neither the attitudes
-  that the legs aim for, nor the seconds that are needed or missing.
+- *Proved:* if it has a rotation to make and no missing seconds, it runs from the end of one clip to
+  the start of the next. Any other turn lasts for the seconds under Needs, unless it's given up. A
+  detour's legs share the gap by their angles, to within a second, and neither has to break the
+  limit. From the same starting attitude, the switch changes neither where the legs lead, nor Needs
+  or Missing.
 - *Only tested:* that each leg is flown in its share, at a steady rate, along the ordinary path,
   and that no attitude outside the gap changes. The tests fly generated plans both ways, and compare
   every second. That a plan with no gentle turn exports as before is tested on one saved file.
@@ -117,16 +118,15 @@ all read one list of attitudes, with one for each second.
   and Earth isn't found to be hidden during it. None begins or ends with Earth hidden, none is in a
   turn, and the Contact total counts each once.
 - *Only tested:* working out when Earth is hidden, finding a dip behind the Moon that's over within
-  a second, and that the antenna is really on Earth.
+  a second, and that the antenna has reached Earth when contact begins.
 
 **Export warns of a plan that can't be flown, and its files agree with the checks.**
 - *Proved:* the verdict is a warning exactly when a second has Sun in the camera, a gap is too
-  short, or the craft is off the attitude that a crater asks for as a second of its pointing begins
-  or ends, whether or not the crater is in view. So with no warning, every crater is tracked at each
-  whole second of its clip.
+  short, or the craft falls behind a crater, even one that's out of view. With no warning, every
+  crater is tracked at each whole second of its clip.
 - *Proved:* the file of every second has a row for each, with its own Sun angle, flags and amount
   aboard. The sequence's rows cover each second once. Each has its own seconds of contact and its
-  own four amounts, and lists its own seconds of Sun if it has any.
+  own Mbit taken, lost, sent and aboard, and lists any seconds of Sun that it has.
 - *Only tested:* that the dialog shows the verdict, writing the rows as CSV, and the choice of the
   quaternions' signs. In the sequence, so are the steps' names, the closest angle, the other
   findings, and that a clear row lists no Sun.
@@ -142,21 +142,25 @@ all read one list of attitudes, with one for each second.
 
 **Nothing is sent before it's taken, or outside locked-on contact.**
 - *Proved:* a second sends only if it and the lock-on seconds before it are all contact. It then
-  sends the downlink rate, or all that was aboard if that's less. No clip sends while one that's
-  more urgent, or as urgent and earlier in the recorder's list, still has pictures aboard. The
-  downlinks' amounts add up to all that's sent.
-- *Only tested:* that the list is oldest first, and what each downlink sends of each clip. The tests
-  compare all of this with a slow model that keeps each Mbit by itself.
+  sends the downlink rate, or all that was aboard if that's less. Pictures that were stored as
+  urgent go first, and otherwise they go in the recorder's order. The downlinks' amounts add up to
+  all that's sent.
+- *Only tested:* that an urgent clip's pictures are stored as urgent, that the recorder's order is
+  oldest first, and what each downlink sends of each clip. The tests compare all of this with a slow
+  model that keeps each Mbit by itself.
 
 **An added downlink does no harm.**
 - *Checked on every call:* the plan is flown and reviewed with the downlink before it's offered.
-- *Proved:* none is offered unless it passes. It's within the timeline, replaces no clip, and
-  lessens the amount. No second gains Sun or loses imaging or contact, and no gap misses more.
-- *Only tested:* that the search finds one when there's room, and saves as much as any downlink
-  that needs neither a detour nor the Moon's shadow.
+- *Proved:* one that's offered is within the timeline, and replaces no clip. No second gains Sun or
+  loses imaging or contact, and no gap misses more. It lessens the amount that the search goes by.
+- *Only tested:* that this is the finding's own amount, that the search finds a downlink when
+  there's room, and that it saves as much as any that needs neither a detour nor the Moon's shadow.
 
-It's also proved that clips never overlap, that a clip is refused only if it would, and that placing
-or deleting one never loses or adds another.
+**Clips never overlap, and editing one never loses another.**
+- *Proved:* no two clips overlap, and a plan takes any clip that wouldn't. Changing or deleting a
+  clip leaves the others as they are.
+- *Only tested:* that **Add crater** and **Add downlink** never replace a clip, and that the page
+  keeps a clip within the timeline.
 
 What the page draws, the findings that only waste time, dragging, the detour search, the other
 remedies and opening an older plan are only tested. The tests export generated plans, and judge the

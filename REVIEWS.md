@@ -60,3 +60,72 @@ All on the released page in Chromium, but for the searches, which ran in `stet e
   dialog, Undo and Redo, a reload, two tabs and a phone's width.
 - **The longest mission, with 192 clips.** It opens in under 2.5 s, and a downlink's search or an
   export takes at most about 1.5 s.
+
+## 2027-01-08, a second review, at 3744137
+
+This looked where the first didn't: at the pictures, the other remedies, touch, and long runs of
+edits. Two small bugs were found, both in a picture. No total or check was wrong, and no edit was
+lost. The code hasn't changed since the first review, so its two bugs are still open.
+
+### Bugs
+
+**1. The globe can draw the Moon's night on its sunlit side.**
+- *Input:* in the sample, under Mission, set the Sun's latitude to 0 and its longitude to 126. Leave
+  the view as it opens, on **Whole orbit**.
+- *Right answer:* the right half is lit, since it faces the Sun's marker, and the left half is dark.
+  That's how it's drawn at 125 and at 127.
+- *What it did:* it drew the night on the right half. The left half looks the brighter one, though
+  it has all four of the craters that Checks lists as "Crater in darkness".
+
+**2. For a second at a time, the sky map swaps the Moon and the sky.**
+- *Input:* in the sample, set the Sun's longitude to 10, and go to 2:20:28. The keys `,` and `.` step
+  by a second.
+- *Right answer:* the Moon is at the upper left, round the camera, and clear of the Sun and Earth.
+  The camera is on Tycho, the craft is in sunlight, and the readout says that Earth is "In view".
+- *What it did:* it shaded all of the sky except the Moon. So the Sun and Earth look hidden, and the
+  camera seems to point at empty space. The seconds before and after don't do that.
+- *Also:* it happens at some second for 12 of the 20 longitudes from -60 to 35, in steps of 5. One is
+  30, at 2:30:26. It wasn't seen at the sample's own 55.
+
+### For the owner to decide
+
+Each of these was seen, and one Undo takes it back.
+
+- **Should "Trim to what's in view" throw away time that is in view?** In the sample, set 3 orbits
+  and a downlink rate of 5, and press **Add a downlink** under "Left aboard". It adds one over two
+  passes, and its Details offer the trim. That keeps only the longer pass, with no notice, so 2,399 s
+  of contact go, and what gets home falls from 40,565 to 28,720 Mbit. A test asks for the longest
+  part, but neither README.md nor Help says so.
+- **Should Add a detour prefer one that fits the gap?** This adds to the first review's question.
+  Move the sample's second downlink to 4:08:20, with a length of 1410 s. The button's detour misses
+  15 s, and keeps 39.9° from the Sun. One typed in at 40° and 70° has 14 s to spare, and keeps 36.4°,
+  which is still outside the keep-out.
+- **Should "Start … s later" keep the clip's end where it is?** In the sample, press **Trim to what's
+  in view** and then **Start 244 s later**. The downlink's end goes back behind the Moon for 244 s,
+  and has to be trimmed again.
+- **Should a swipe on the sky map scroll a phone's page?** With a turn selected, it sets that turn's
+  detour instead, and the map is nearly as wide as the screen.
+
+### What was tried
+
+All on the released page in Chromium, but for the searches and the random remedies, which ran in
+`stet eval`.
+
+- **The Moon's night and its outline on the sky map,** against separate geometry, for 120 missions.
+  **Ride along** was right at each of about 200 seconds, for four places of the Sun.
+- **2,400 random actions** with the mouse and keys, including Delete, Undo and zooming in mid-drag.
+  Nothing panicked. After each 60, Undo led back to the sample, Redo to the same plan, and a reload
+  showed the same timeline and totals.
+- **Labels** on 60 crowded plans, from 320 to 1920 pixels wide, at every zoom. No number on the
+  timeline was cut or overlapped, and no crater's name touched another name or crater.
+- **Add a detour on 4,000 plans with random orbits,** of which about 650 had a turn through the Sun
+  with both ends clear. It always found a detour. In two, it made the gap too short where a safe one
+  fits.
+- **Add a downlink on about 1,500 such plans,** against rivals in every gap at 12 rolls. None saved
+  more. One downlink was twice as long as it needed to be, in a plan with a gentle turn, which looks
+  like the first review's second bug.
+- **The sample's four remedies in all 24 orders,** with two orbits and with three. The totals always
+  ended the same. On 1,500 random plans, a later start or a roll sometimes brought more Sun or more
+  missing seconds, which Checks lists.
+- **Also:** dragging by touch, two fingers on two clips, fractions in Mission's fields, a clip that
+  ends at 24:00:00, and Back to the page after another tab had changed the plan.

@@ -1,9 +1,19 @@
-import test_tabs { css, open_tab }
+import test_tabs { BrowserTab, css, open_tab }
 import ../rules/helpers { downlink, plan_of }
 import ../rules/mission { Mission }
-import ./page_helpers { block, open_plan, open_sample }
+import ./page_helpers { block, open_plan, open_sample, saved_plan }
 
 with test_tabs
+
+fn add_crater(tab: BrowserTab, name: Str) {
+  tab.click("Add crater")
+  tab.click(css("[role=menuitem]", showing: name))
+}
+
+fn times_of(tab: BrowserTab, id: Int) -> (Int, Int) {
+  clip = saved_plan(tab).schedule.get(id) else panic("the clip wasn't added")
+  (clip.start, clip.end)
+}
 
 test "an empty timeline says what to do, and takes two downlinks in a row" {
   tab = open_plan(plan_of([]))
@@ -16,11 +26,51 @@ test "an empty timeline says what to do, and takes two downlinks in a row" {
 
 test "a new crater is selected, and shows when it's in view" {
   tab = open_tab("/")
-  tab.click("Add crater")
-  tab.click(css("[role=menuitem]", showing: "Schrödinger"))
+  add_crater(tab, "Schrödinger")
   expect tab.attribute(block("Schrödinger"), "aria-pressed") == "true"
   passes = tab.bounding_boxes(css(".in-view"))
   expect passes.size == 2 and passes[0].overlaps(tab.bounding_box(block("Schrödinger")))
+}
+
+test "a crater takes a brief free pass that has time for both turns" {
+  // The sample has 81 min 40 s of imaging.
+  (name, start, end, imaging) = each(
+    ("Tycho", 7371, 7600, "85 min 29 s"),
+    ("Clavius", 6960, 7552, "91 min 32 s"),
+    ("Plato", 339, 600, "86 min 1 s"),
+  )
+  tab = open_tab("/")
+  add_crater(tab, name)
+  expect times_of(tab, 7) == (start, end) and tab.count(css(".toast")) == 0
+  expect tab.texts(css(".totals dd"))[1..3] == ["244 s", imaging]
+}
+
+test "an empty timeline takes a pass of under two minutes" {
+  tab = open_plan(plan_of([], Mission { altitude: 270 }))
+  tab.type("Time", "0")
+  add_crater(tab, "Posidonius")
+  expect times_of(tab, 1) == (978, 1091) and tab.count(css(".toast")) == 0
+}
+
+test "where there's a roomy stretch, a clip keeps its margins" {
+  tab = open_tab("/")
+  add_crater(tab, "Schrödinger")
+  expect times_of(tab, 7) == (5966, 6866)
+  tab.click("Undo")
+  tab.type("Time", "1000")
+  tab.click("Add downlink")
+  expect times_of(tab, 7) == (6121, 7000) and tab.count(css(".toast")) == 0
+}
+
+test "a clip that goes by the playhead says whether it's the view or the turns that are lacking" {
+  (name, why) = each(
+    ("Theophilus", "No free stretch has Theophilus in view"),
+    ("Peary", "Peary is in view in free time, but the turns don't fit"),
+  )
+  tab = open_tab("/")
+  add_crater(tab, name)
+  expect tab.has_text(css(".toast"), "{why}, so its clip is by the playhead.")
+  expect times_of(tab, 7) == (3900, 4800)
 }
 
 test "a crater that's never in view is added with a warning" {

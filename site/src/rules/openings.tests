@@ -1,5 +1,8 @@
-import ./helpers { downlink, plain, plan_of }
+import ./flight { Flight }
+import ./helpers { Sketch, downlink, plain, plan_of, sketched }
 import ./mission { Mission }
+import ./moon { Crater }
+import ./reference
 
 test "a downlink starts now, or when Earth rises, or after time for a turn" {
   plan = plan_of([downlink(1, 0, 500)])
@@ -25,4 +28,73 @@ test "a new clip keeps above the least elevation, however brief that makes its p
   plan = plan_of([], Mission { ..plain, least_elevation: each(10, 30, 60) })
   clip = next(plan, :crater(:peary), 0) else panic("there's a pass")
   expect in_view(World(plan.mission), :crater(:peary), plan.seconds()) == [clip.span()]
+}
+
+// Whether the Moon leaves a target in view for all of a second, by the reference's formulas.
+fn is_seen(mission: Mission, target: Target, second: Int) -> Bool {
+  :crater(crater) = target else return not reference.is_earth_ever_behind_moon(mission, second)
+  [second, second + 1].all(time => {
+    reference.is_crater_in_view(mission, crater, F64(time), mission.least_elevation)
+  })
+}
+
+fn is_seen_throughout(mission: Mission, clip: Clip) -> Bool {
+  List
+    .filled_by(clip.span().seconds(), i => is_seen(mission, clip.target, clip.start + i))
+    .all(it => it)
+}
+
+// Whether a clip is in free time and in view, and is flown with no missing seconds on either side.
+fn is_workable(plan: Plan, clip: Clip) -> Bool {
+  added = plan.with_clip(clip) else return false
+  clip.end <= plan.seconds()
+    and is_seen_throughout(plan.mission, clip)
+    and Flight(added).turns.all(turn => {
+      turn.missing == 0 or (turn.clip.id != clip.id and turn.start != clip.end)
+    })
+}
+
+// A high least elevation would leave most generated plans with no pass at all.
+fn crowded(mission: Mission, sketches: [Sketch]) -> Plan {
+  sketched(Mission { ..mission, least_elevation: mission.least_elevation % 20 }, sketches)
+}
+
+// A clip in one of the free stretches that have some target in view, which may lack time to turn.
+fn rival(plan: Plan, pick: u16, length: u8) -> Clip? {
+  var free = List<Clip>()
+  for target in Crater.all.map(it => Target.crater(it)) + [Target.earth] {
+    for start in pick % 50..plan.seconds() by 50 {
+      clip = Clip { id: 99, target, start, end: start + 1 + length }
+      if plan.schedule.has_room_for(clip) and is_seen(plan.mission, target, start) {
+        free.push(clip)
+      }
+    }
+  }
+
+  if free.is_empty() { none } else { free[Int(pick) * 7919 % free.size] }
+}
+
+test "wherever a clip could be typed in, in view and with time to turn, a place in view is found" (
+  mission: Mission,
+  sketches: List<Sketch>,
+  now: u16,
+  pick: u16,
+  length: u8,
+) {
+  set_time_limit(120s)
+  plan = crowded(mission, sketches)
+  typed = rival(plan, pick, length) else return
+  clip = next(plan, typed.target, now % plan.seconds()) else {
+    expect not is_workable(plan, typed)
+    return
+  }
+
+  expect clip.target == typed.target and plan.schedule.get(clip.id) is none
+  expect clip.span().seconds() <= 900 and plan.schedule.has_room_for(clip)
+  expect is_seen_throughout(plan.mission, clip)
+
+  // Only a clip with time for turns of 120° is placed without timing its own.
+  margin = 12_000.ceil_div(plan.mission.turn_rate.units)
+  expect is_workable(plan, clip)
+    or plan.schedule.clips.all(it => it.end + margin <= clip.start or clip.end + margin <= it.start)
 }

@@ -17,9 +17,13 @@ It's written in Stet. Stet's pages are experimental, and this one has only been 
 The page opens on a sample with three faults, and pictures left aboard. Each has a button under
 **Checks** that mends it, though the last needs a third orbit to get everything home.
 
-- **Add crater** and **Add downlink** put a clip in the next free stretch that has its target in
-  view. Drag a clip to move it, drag an edge to trim it, or set its times and roll under
-  **Details**. That also says what became of a clip's pictures, and can mark them urgent.
+- **Add crater** and **Add downlink** put a clip of up to 900 s in the next free stretch that has
+  its target in view, or else in an earlier one. They look first for one of 3 minutes, with time for
+  a turn of 120° on each side. Failing that, any will do that has time for the clip's own two turns,
+  however brief. If there's none, the clip goes by the playhead, and a notice says whether the
+  target isn't in view in any free time, or the turns don't fit.
+- Drag a clip to move it, drag an edge to trim it, or set its times and roll under **Details**. That
+  also says what became of a clip's pictures, and can mark them urgent.
 - Drag along the ruler, or press Play, to see the craft, its cones and the amount aboard.
   **Ride along** gets close.
 - The round map is the whole sky, with the Sun in the middle. Select a turn, and then press **Add a
@@ -156,6 +160,12 @@ all read one list of attitudes, with one for each second.
 - *Only tested:* that this is the finding's own amount, that the search finds a downlink when
   there's room, and that it saves as much as any that needs neither a detour nor the Moon's shadow.
 
+**A clip that's added without a notice has its target in view throughout.**
+- *Proved:* any place that the search finds has the target found to be in view in each second. The
+  free time that a notice goes by is exactly the seconds with the target in view and no clip.
+- *Only tested:* that the search finds a place when there is one, that a brief one has time for both
+  turns, and that the page gives the right notice.
+
 **Clips never overlap, and editing one never loses another.**
 - *Proved:* no two clips overlap, and a plan takes any clip that wouldn't. Changing or deleting a
   clip leaves the others as they are.
@@ -184,6 +194,8 @@ The brief leaves these open.
 - Only downlink clips count as contact.
 - A second that's under the horizon is reported as that, and "Too low" is for the rest of those under
   the least elevation. If the least elevation leaves a pass under 3 minutes, a new clip takes it all.
+- A new clip's turns are timed at its roll of 0°. If it needs a tight stretch, and the playhead is
+  in one, it takes that from its beginning.
 - Sending has finished for a clip once all that it stored is sent, even if it lost some. A clip that
   becomes a downlink loses its urgent mark.
 - The downlink that a button adds is the one found to save most, cut to the shortest that does. It

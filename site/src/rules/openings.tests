@@ -1,5 +1,5 @@
 import ./flight { Flight }
-import ./helpers { Sketch, downlink, plain, plan_of, sketched }
+import ./helpers { Sketch, downlink, plain, plan_of, rolled, sketched }
 import ./mission { Mission }
 import ./moon { Crater }
 import ./reference
@@ -28,6 +28,23 @@ test "a new clip keeps above the least elevation, however brief that makes its p
   plan = plan_of([], Mission { ..plain, least_elevation: each(10, 30, 60) })
   clip = next(plan, :crater(:peary), 0) else panic("there's a pass")
   expect in_view(World(plan.mission), :crater(:peary), plan.seconds()) == [clip.span()]
+}
+
+test "a tight stretch is the one that the playhead is in, or the next, or else an earlier one" {
+  // No gap has time for turns of 120°, and none needs a turn.
+  clips = [downlink(1, 0, 500), downlink(2, 600, 1000), downlink(3, 1001, 7067)]
+  expect next(plan_of(clips), :earth, each(0, 550, 599, 1001)) == downlink(4, 500, 600)
+  expect next(plan_of(clips), :earth, each(600, 1000)) == downlink(4, 1000, 1001)
+}
+
+test "a tight stretch leaves just the seconds that its turns need, and a clip is at most 900 s" {
+  // A turn takes 20 s a degree.
+  slow = Mission { ..plain, turn_rate: 0.05 }
+  plan = plan_of([rolled(1, 0, 100, 10), rolled(2, 1000, 7067, -5)], slow)
+  expect next(plan, :earth, 0) == downlink(3, 300, 900)
+  expect next(plan_of([rolled(1, 0, 100, 10), rolled(2, 2000, 7067, -5)], slow), :earth, 0)
+    == downlink(3, 300, 1200)
+  expect next(plan_of([rolled(1, 0, 100, 10), rolled(2, 400, 7067, -5)], slow), :earth, 0) is none
 }
 
 // Whether the Moon leaves a target in view for all of a second, by the reference's formulas.
@@ -95,6 +112,16 @@ test "wherever a clip could be typed in, in view and with time to turn, a place 
 
   // Only a clip with time for turns of 120° is placed without timing its own.
   margin = 12_000.ceil_div(plan.mission.turn_rate.units)
+  if plan.schedule.clips.all(it => it.end + margin <= clip.start or clip.end + margin <= it.start) {
+    return
+  }
+
+  // It takes the whole of its stretch, up to the usual length.
   expect is_workable(plan, clip)
-    or plan.schedule.clips.all(it => it.end + margin <= clip.start or clip.end + margin <= it.start)
+  for longer in [
+    clip.with_times(clip.start - 10, clip.end),
+    clip.with_times(clip.start, clip.end + 1),
+  ] {
+    if longer is some(it) and it.span().seconds() <= 900 { expect not is_workable(plan, it) }
+  }
 }

@@ -46,7 +46,7 @@ pub fn Turn.new(world: World, from: Attitude, start: Size, clip: Clip) -> Turn {
   }
 }
 
-fn can_arrive(world: World, from: Attitude, start: Int, clip: Clip, arrival: Int) -> Bool {
+pub fn can_arrive(world: World, from: Attitude, start: Int, clip: Clip, arrival: Int) -> Bool {
   Route(world, from, clip, arrival).seconds() <= arrival - start
 }
 

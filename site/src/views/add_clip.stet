@@ -45,10 +45,13 @@ fn add(target: Target) {
     else return toasts.show("The timeline is full. Trim a clip, or add an orbit.", kind: :warning)
 
   if in_view is none {
-    toasts.show(
-      "No free stretch has {target.label()} in view, so its clip is by the playhead.",
-      kind: :warning,
-    )
+    why = if openings.free_in_view(plan, target).is_empty() {
+      "No free stretch has {target.label()} in view"
+    } else {
+      "{target.label()} is in view in free time, but the turns don't fit"
+    }
+
+    toasts.show("{why}, so its clip is by the playhead.", kind: :warning)
   }
 
   planner.put(clip)

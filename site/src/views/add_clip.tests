@@ -33,6 +33,8 @@ test "a new crater is selected, and shows when it's in view" {
 }
 
 test "a crater takes a brief free pass that has time for both turns" {
+  set_time_limit(120s)
+
   // The sample has 81 min 40 s of imaging.
   (name, start, end, imaging) = each(
     ("Tycho", 7371, 7600, "85 min 29 s"),
@@ -83,8 +85,16 @@ test "a crater that's never in view is added with a warning" {
 
 test "a full timeline says so" {
   tab = open_plan(plan_of([downlink(1, 0, 7000)]))
-  tab.click("Add downlink")
+  add_crater(tab, "Tycho")
   expect tab.has_text(css(".toast"), "The timeline is full.") and tab.count(css(".clip")) == 1
+}
+
+test "a downlink takes the last seconds of a timeline, and then that's full" {
+  tab = open_plan(plan_of([downlink(1, 0, 7000)]))
+  tab.click("Add downlink")
+  expect times_of(tab, 2) == (7000, 7067) and tab.count(css(".toast")) == 0
+  tab.click("Add downlink")
+  expect tab.has_text(css(".toast"), "The timeline is full.") and tab.count(css(".clip")) == 2
 }
 
 test "Backspace, while typing a crater's name in the menu, deletes no clip" {

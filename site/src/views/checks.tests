@@ -1,10 +1,12 @@
-import test_tabs { css, open_tab }
+import test_tabs { BrowserTab, css, open_tab }
 import ../rules/clip { Detour }
 import ../rules/helpers { downlink, imaging, plan_of, rolled }
 import ../rules/mission { Mission }
 import ./page_helpers { block, open_plan, open_sample, saved_plan }
 
 with test_tabs
+
+const trim = "Trim to what's in view"
 
 test "the sample's findings are listed worst first, and each leads to its moment" {
   tab = open_tab("/")
@@ -22,7 +24,7 @@ test "the sample's findings are listed worst first, and each leads to its moment
 test "three clicks mend the sample's pointing" {
   tab = open_tab("/")
   tab.click("Start 244 s later")
-  tab.click("Trim to what's in view")
+  tab.click(trim)
   tab.click("Add a detour")
   expect tab.texts(css(".totals dd"))
     == ["0 s", "0 s", "81 min 40 s", "36 min 13 s", "36,000 of 49,000 Mbit"]
@@ -65,8 +67,55 @@ test "imaging, the in-view band and a trim all go by the least elevation" {
   tab.click(block("Plato"))
   expect tab.texts(css(".findings strong")) == ["Too low in the sky for 493 s"]
   expect tab.is_visible(css("[aria-label='Plato in view, 0:15:10 – 0:30:17']"))
-  tab.click("Trim to what's in view")
+  tab.click(trim)
   expect tab.is_visible("Plato, 0:15:10 – 0:30:17") and tab.count(css(".findings li")) == 0
+}
+
+fn expect_passes_and_no_trim(tab: BrowserTab, finding: Str) {
+  expect tab.has_text(css(".findings li", showing: finding), "spans more than one pass")
+  expect not tab.is_visible(trim)
+}
+
+test "a downlink that's hidden only between two passes has no trim, and says why" {
+  tab = open_sample(Mission { orbits: 3, downlink_rate: 5 })
+  tab.click(css(".findings li:last-child .small"))
+  expect tab.is_visible("Earth, 5:14:09 – 7:38:33")
+  expect tab.texts(css(".totals dd"))[4] == "40,565 of 49,000 Mbit"
+  expect_passes_and_no_trim(tab, "Earth behind the Moon for 2604 s")
+
+  // The one trim under Checks is for the sample's first downlink.
+  tab.click(css("[role=tab]", showing: "Checks"))
+  expect tab.has_text(css(".findings li", showing: "2604 s"), "spans more than one pass")
+  tab.click(trim)
+  expect tab.is_visible("Earth, 0:41:40 – 0:58:37")
+  expect_passes_and_no_trim(tab, "Earth behind the Moon for 2604 s")
+}
+
+test "a trim cuts a downlink's two ends, and keeps both passes" {
+  tab = open_plan(plan_of([rolled(1, 4000, 23_000, -90)], Mission { orbits: 3 }))
+  expect tab.texts(css(".totals dd"))[3] == "229 min 45 s"
+  tab.click(trim)
+  expect saved_plan(tab).schedule.clips == [rolled(1, 6121, 22_510, -90)]
+  expect tab.texts(css(".totals dd"))[3] == "229 min 45 s"
+  expect_passes_and_no_trim(tab, "Earth behind the Moon")
+}
+
+test "a trim cuts a crater's two ends, and keeps both passes" {
+  tab = open_plan(plan_of([imaging(1, :plato, 0, 12_500)], Mission { orbits: 3 }))
+  expect tab.texts(css(".totals dd"))[2] == "68 min 17 s"
+  tab.click(trim)
+  expect saved_plan(tab).schedule.clips == [imaging(1, :plato, 339, 11_884)]
+  expect tab.texts(css(".totals dd"))[2] == "68 min 17 s"
+  expect_passes_and_no_trim(tab, "Below the horizon")
+}
+
+test "a trim that would cost a later clip its contact says so, and changes nothing" {
+  // The turn to Peary is given up. Starting it sooner leaves the craft 45 s further from Earth.
+  clips = [imaging(1, :plato, 600, 2800), imaging(2, :peary, 2800, 2810), downlink(3, 2810, 3500)]
+  tab = open_plan(plan_of(clips, Mission {}))
+  tab.click(trim)
+  expect tab.texts(css(".totals dd"))[3] == "1 min 39 s"
+  expect tab.has_text(css(".toast"), "nothing was changed") and tab.is_disabled("Undo")
 }
 
 test "a loss leads to its clip and its moment, and what's left aboard to the end" {

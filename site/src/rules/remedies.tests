@@ -65,3 +65,38 @@ test "a trim is offered just when there's contact to keep, and keeps the longest
     }
   }
 }
+
+// A generated clip's length is too short to span two passes, so this stretches the middle one.
+fn with_long_clip(mission: Mission, sketches: [Sketch]) -> Plan {
+  clips = sketched(mission, sketches).schedule.clips
+  extra = clips[1].span().seconds() * 5
+  stretched = [
+    clips[0],
+    Clip { ..clips[1], end: clips[1].end + extra },
+    Clip { ..clips[2], start: clips[2].start + extra, end: clips[2].end + extra },
+  ]
+  plan_of(stretched, Mission {
+    ..mission,
+    orbits: 1,
+    least_elevation: mission.least_elevation % 20,
+  })
+}
+
+test "no trim costs a second of contact or imaging" (
+  mission: Mission,
+  first: Sketch,
+  second: Sketch,
+  third: Sketch,
+) {
+  set_time_limit(120s)
+  plan = with_long_clip(mission, [first, second, third])
+  before = Review(Flight(plan))
+  for finding in before.findings {
+    :change("Trim to what's in view", clip) = remedy_for(plan, finding) else continue
+    after = Review(Flight(plan.with_clip(clip) else panic("the trim overlaps another clip")))
+    for it in 0..after.recorder.seconds() {
+      expect spans.covers(after.contacts, it) >= spans.covers(before.contacts, it)
+      expect spans.covers(after.imaging, it) >= spans.covers(before.imaging, it)
+    }
+  }
+}

@@ -24,6 +24,9 @@ The page opens on a sample with three faults, and pictures left aboard. Each has
   target isn't in view in any free time, or the turns don't fit.
 - Drag a clip to move it, drag an edge to trim it, or set its times and roll under **Details**. That
   also says what became of a clip's pictures, and can mark them urgent.
+- **Trim to what's in view** cuts only a clip's two ends, and keeps every pass that has contact or
+  imaging. If all that's hidden lies between such passes, the finding stays with no trim, and says
+  that the clip spans more than one pass.
 - Drag along the ruler, or press Play, to see the craft, its cones and the amount aboard.
   **Ride along** gets close.
 - The round map is the whole sky, with the Sun in the middle. Select a turn, and then press **Add a
@@ -160,6 +163,12 @@ all read one list of attitudes, with one for each second.
 - *Only tested:* that this is the finding's own amount, that the search finds a downlink when
   there's room, and that it saves as much as any that needs neither a detour nor the Moon's shadow.
 
+**A trim never cuts off a second of contact or imaging.**
+- *Checked on every call:* the plan is flown and reviewed with the trim before it's made.
+- *Proved:* a trim that passes that check costs no second of contact or imaging, in any clip.
+- *Only tested:* where it cuts, that it's offered and made when it should be, and that the button
+  goes through the check.
+
 **A clip that's added without a notice has its target in view throughout.**
 - *Proved:* any place that the search finds has the target found to be in view in each second. The
   free time that a notice goes by is exactly the seconds with the target in view and no clip.
@@ -196,6 +205,9 @@ The brief leaves these open.
   the least elevation. If the least elevation leaves a pass under 3 minutes, a new clip takes it all.
 - A new clip's turns are timed at its roll of 0°. If it needs a tight stretch, and the playhead is
   in one, it takes that from its beginning.
+- A trim moves the turns beside its clip. In the rare plan where that would cost contact or imaging,
+  as when a turn is given up, the page says so and changes nothing. A clip with no imaging at all,
+  such as a dark crater's, keeps each pass that it points for.
 - Sending has finished for a clip once all that it stored is sent, even if it lost some. A clip that
   becomes a downlink loses its urgent mark.
 - The downlink that a button adds is the one found to save most, cut to the shortest that does. It

@@ -1,10 +1,15 @@
-import ./flight { Flight }
 import ./helpers { Sketch, downlink, imaging, plain, plan_of, rolled, sketched }
 import ./mission { Mission }
-import ./review { Review }
 
-fn first_remedy(clips: [Clip]) -> Remedy {
-  remedy_for(plan_of(clips), Review(Flight(plan_of(clips))).findings[0])
+fn first_remedy(clips: [Clip]) -> Remedy { remedies_of(plan_of(clips))[0] }
+
+fn remedies_of(plan: Plan) -> List<Remedy> {
+  review = Review(Flight(plan))
+  review.findings.map(finding => remedy_for(plan, review, finding))
+}
+
+fn is_about_passes(remedy: Remedy) -> Bool {
+  remedy is :advice(words) and words.contains("spans more than one pass")
 }
 
 test "a sunstruck downlink is rolled to face the other way" {
@@ -12,56 +17,68 @@ test "a sunstruck downlink is rolled to face the other way" {
     == :change("Roll away from the Sun", rolled(1, 0, 99, -90))
 }
 
-test "a clip is trimmed to its longest part in view, if it has one" {
-  expect first_remedy([downlink(1, 2000, 6000)]) is :change(_, clip)
-    and clip == downlink(1, 4928, 6000)
-  expect first_remedy([imaging(1, :plato, 4000, 4100)]) is :advice(_)
+test "a clip is trimmed at its ends, if any are hidden and it has a part in view" {
+  expect first_remedy([downlink(1, 2000, 4000)]) == :trim(downlink(1, 2000, 2139))
+  expect first_remedy([downlink(1, 3000, 6000)]) == :trim(downlink(1, 4928, 6000))
+  expect is_about_passes(first_remedy([downlink(1, 2000, 6000)]))
+  expect first_remedy([imaging(1, :plato, 4000, 4100)]) is :advice(words)
+    and words.contains("drag it there")
+}
+
+test "a dark crater's clip keeps all of its passes, though none has imaging" {
+  plan = plan_of([imaging(1, :plato, 0, 12_500)], Mission { sun_longitude: 180 })
+  expect remedies_of(plan).has(:trim(imaging(1, :plato, 339, 11_884)))
+}
+
+test "a pass at a clip's end is cut if the craft is too slow for all of it" {
+  // The clip starts with the craft over Peary, and it has only caught up by the next lap.
+  plan = plan_of([imaging(1, :peary, 1742, 9000)], Mission { ..plain, turn_rate: 0.1 })
+  expect Review(Flight(plan)).imaging.all(span => span.start > 8000)
+  expect remedies_of(plan).any(it => it is :trim(cut) and cut.start > 8000)
 }
 
 test "a trim keeps a downlink's contact, and not a longer part that's all missing seconds" {
   // The turn lasts until 2200 s, and Earth is hidden from 2139.7 s to 4927.8 s.
   clips = [rolled(1, 0, 1000, 0), rolled(2, 1010, 5500, -60)]
   plan = plan_of(clips, Mission { ..plain, turn_rate: 0.05 })
-  expect remedy_for(plan, Review(Flight(plan)).findings[1])
-    == :change("Trim to what's in view", rolled(2, 4928, 5500, -60))
+  expect remedies_of(plan)[1] == :trim(rolled(2, 4928, 5500, -60))
 }
 
 test "a remedy fits the plan, and clears its fault" (mission: Mission, from: Sketch, to: Sketch) {
   set_time_limit(120s)
   plan = sketched(mission, [from, to])
-  for finding in Review(Flight(plan)).findings {
-    :change(_, clip) = remedy_for(plan, finding) else continue
-    mended = Flight(plan.with_clip(clip) else panic("the remedy overlaps another clip"))
-    expect not Review(mended).findings.any(
-      it => it.fault == finding.fault and match it.step.activity {
-        :hold => false
-        :turn(turn) => it.fault is :short_gap and turn.clip.id == clip.id
-        :point(pointed) => pointed.id == clip.id
-      }
-    )
+  review = Review(Flight(plan))
+  for finding in review.findings {
+    (:change(_, clip) | :trim(clip)) = remedy_for(plan, review, finding) else continue
+    mended = plan.with_clip(clip) else panic("the remedy overlaps another clip")
+    after = Review(Flight(mended))
+    left = after.findings.filter(it => it.fault == finding.fault and it.concerns(clip))
+
+    // Only what's hidden between two passes may stay.
+    expect left.all(it => is_about_passes(remedy_for(mended, after, it)))
   }
 }
 
-// The longest unbroken contact from a second on.
-fn best_contact(plan: Plan, from: Int) -> Int {
-  contacts = Review(Flight(plan)).contacts.filter(span => span.start >= from)
-  contacts.map(span => span.seconds()).max() else 0
+// The stretches of contact from a second on.
+fn contacts_from(plan: Plan, from: Int) -> List<Span> {
+  Review(Flight(plan)).contacts.filter(span => span.start >= from)
 }
 
-test "a trim is offered just when there's contact to keep, and keeps the longest" {
+test "a trim is offered just when there's contact to keep and an end to cut, and keeps it all" {
   set_time_limit(120s)
 
   // The turn takes 20 s a degree, so it may end before the clip, in view, or behind the Moon.
   (start, end) = (each(1010, 1500, 2100, 3000), each(4000, 5000, 5500, 7000))
   clips = [rolled(1, 0, 1000, 0), rolled(2, start, end, each(0, -30, -50, -60, -170))]
   plan = plan_of(clips, Mission { ..plain, turn_rate: 0.05 })
-  for finding in Review(Flight(plan)).findings.filter(it => it.fault is :blackout) {
-    if remedy_for(plan, finding) is :change(_, clip) {
-      mended = plan.with_clip(clip) else panic("the remedy overlaps another clip")
-      expect best_contact(plan, start) > 0
-        and best_contact(mended, start) == best_contact(plan, start)
-    } else {
-      expect best_contact(plan, start) == 0
+  (review, contacts) = (Review(Flight(plan)), contacts_from(plan, start))
+  for finding in review.findings.filter(it => it.fault is :blackout) {
+    remedy = remedy_for(plan, review, finding)
+    expect is_about_passes(remedy) == (contacts.size == 2)
+    expect (remedy is :trim(_)) == (contacts.size == 1)
+    if remedy is :trim(cut) {
+      mended = with_trim(plan, cut) else panic("no turn gets any later")
+      expect contacts_from(mended, start) == contacts
     }
   }
 }
@@ -92,8 +109,15 @@ test "no trim costs a second of contact or imaging" (
   plan = with_long_clip(mission, [first, second, third])
   before = Review(Flight(plan))
   for finding in before.findings {
-    :change("Trim to what's in view", clip) = remedy_for(plan, finding) else continue
-    after = Review(Flight(plan.with_clip(clip) else panic("the trim overlaps another clip")))
+    :trim(cut) = remedy_for(plan, before, finding) else continue
+
+    // What's cut has none itself, so only a moved turn can get the trim refused.
+    whole = plan.schedule.get(cut.id) else panic("a trim is of one of the plan's clips")
+    for working in [before.contacts, before.imaging] {
+      expect spans.within(working, cut.span()) == spans.within(working, whole.span())
+    }
+
+    after = Review(Flight(with_trim(plan, cut) else continue))
     for it in 0..after.recorder.seconds() {
       expect spans.covers(after.contacts, it) >= spans.covers(before.contacts, it)
       expect spans.covers(after.imaging, it) >= spans.covers(before.imaging, it)

@@ -40,12 +40,18 @@ pub view Findings(findings: [Finding]) {
         </button>
 
         // A mended finding gives its place to the next, which a double click mustn't mend too.
-        match remedy_for(planner.plan, finding) {
+        match remedy_for(planner.plan, planner.review, finding) {
           :change(label, clip) => <button
             class="small"
             on.click={if event.click_count < 2 { planner.put(clip) }}
           >
             {label}
+          </button>
+          :trim(cut) => <button
+            class="small"
+            on.click={if event.click_count < 2 { make_trim(cut) }}
+          >
+            "Trim to what's in view"
           </button>
           :detour(turn) => <DetourButton turn={turn}/>
           :downlink(shortfall) => <button
@@ -64,6 +70,15 @@ pub view Findings(findings: [Finding]) {
 fn place_of(finding: Finding) -> Text {
   if finding.fault is :left_aboard { return "At the end, {clock.show(finding.step.span.end)}" }
   "{finding.step.title()}, at {clock.show(finding.start)}"
+}
+
+fn make_trim(cut: Clip) {
+  changed = remedies.with_trim(planner.settled, cut) else {
+    why = "That trim would move a turn and cost contact or imaging, so nothing was changed."
+    return toasts.show(why, kind: :warning)
+  }
+
+  planner.change(changed)
 }
 
 pub view DetourButton(turn: Turn) {

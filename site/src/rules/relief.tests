@@ -102,6 +102,24 @@ test "the search allows for a gentle turn that leaves the Sun a second later tha
   expect mend(plan_of(clips, mission), :left_aboard) is not none
 }
 
+// With this keep-out the Sun is in the camera as Clavius starts, so a slower turn has more of it.
+fn sunstruck_clavius(is_gentle: Bool) -> Plan {
+  clips = sample.plan().schedule.clips
+  plan_of(clips[..3] + [Clip { ..clips[5], is_gentle }], Mission { keep_out: 55 })
+}
+
+test "a downlink is cut at its start, if an earlier end would bring a gentle turn more Sun" {
+  (clip, after) = mend(sunstruck_clavius(true), :left_aboard) else panic("there's room")
+  expect clip.span().seconds() == 530 and spans.includes(after.contacts, [clip.span()])
+  expect after.recorder.total().sent == 24_000 and after.recorder.total().taken == 37_000
+  expect after.seconds_of(:short_gap) == 244
+}
+
+test "before an ordinary turn, the same downlink comes as early as it can" {
+  (clip, _) = mend(sunstruck_clavius(false), :left_aboard) else panic("there's room")
+  expect clip.span() == Span { start: 9000, end: 9530 }
+}
+
 // A change to one of the sample's clips.
 data Visit { roll: Bearing, detour: Detour?, is_gentle: Bool, is_kept: Bool }
 type Visits = List<Visit> where it.size <= 6

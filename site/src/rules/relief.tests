@@ -204,3 +204,28 @@ test "no plain downlink does better than the one that's suggested" (
     expect after.recorder.mbit_of(shortfall) <= other.recorder.mbit_of(shortfall)
   }
 }
+
+test "no shorter downlink does as well as the one that's suggested, in its gap and at its roll" (
+  settings: Mission,
+  visits: Visits,
+  offset: u16,
+) {
+  set_time_limit(120s)
+  plan = varied(Mission { ..settings, trusts_shadow: false }, visits)
+  (flight, before) = (Flight(plan), review_of(plan))
+  for shortfall in shortfalls(before) {
+    clip = suggest(plan, shortfall) else continue
+    left = review_of(plan.with_clip(clip) else panic("it fits")).recorder.mbit_of(shortfall)
+
+    // A rival is a second shorter. It's cut at either end, or ends with the gap or anywhere later.
+    last = plan.schedule.clips.first_where(it => it.start >= clip.end)?.start else plan.seconds()
+    for end in [clip.end - 1, clip.end, last, last - offset % (last - clip.start)] {
+      shorter = clip.with_times(end - clip.span().seconds() + 1, end) else continue
+      flown = Flight(plan.with_clip(shorter) else continue)
+      other = Review(flown)
+      expect other.recorder.mbit_of(shortfall) > left
+        or not misses_no_more(flown, flight)
+        or not spans.includes(before.glare, other.glare)
+    }
+  }
+}

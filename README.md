@@ -161,7 +161,8 @@ all read one list of attitudes, with one for each second.
 - *Proved:* one that's offered is within the timeline, and replaces no clip. No second gains Sun or
   loses imaging or contact, and no gap misses more. It lessens the amount that the search goes by.
 - *Only tested:* that this is the finding's own amount, that the search finds a downlink when
-  there's room, and that it saves as much as any that needs neither a detour nor the Moon's shadow.
+  there's room, that it saves as much as any that needs neither a detour nor the Moon's shadow, and
+  that no shorter one does as well in its gap and at its roll.
 
 **A trim never cuts off a second of contact or imaging.**
 - *Checked on every call:* the plan is flown and reviewed with the trim before it's made.
@@ -210,9 +211,10 @@ The brief leaves these open.
   such as a dark crater's, keeps each pass that it points for.
 - Sending has finished for a clip once all that it stored is sent, even if it lost some. A clip that
   becomes a downlink loses its urgent mark.
-- The downlink that a button adds is the one found to save most, cut to the shortest that does. It
-  picks its own roll, may have a detour, and never relies on the Moon's shadow. It runs on behind
-  the Moon if one pass isn't enough, and Checks then lists those seconds.
+- The downlink that a button adds is the one found to save most. It picks its own roll, may have a
+  detour, and never relies on the Moon's shadow. At that roll, it's cut to the shortest that saves
+  as much and does no harm, whichever end has to be cut. It runs on behind the Moon if no one pass
+  will do, and Checks then lists those seconds.
 - The sequence's findings list a loss on its clip's row, and what's left aboard on the last row. The
   dialog's preview leaves out the four amounts, as it does the quaternions.
 - A turn has at most one detour, which stays with the clip that it leads to.

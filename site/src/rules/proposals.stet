@@ -10,7 +10,7 @@ import ./plan { Plan }
 import ./recorder { Shortfall }
 import ./review { Review }
 import ./spans { Span }
-import ./turn { Leg, Route }
+import ./turn { Leg, Route, Turn }
 
 // `in_view` has the seconds with Earth in view, and `sunless` those that have to stay clear of the
 // Sun.
@@ -32,7 +32,8 @@ data Fit { clip: Clip, saved: Int, margin_in: F64, margin_on: F64 }
 
 fn Fit.margin(self) -> F64 { min(@margin_in, @margin_on) }
 
-// Downlinks that should lessen a shortfall. Those that save most come first, and then the shortest.
+// Downlinks that should lessen a shortfall. Those that save most come first, then the shortest, and
+// then those that start as soon as they could.
 pub fn downlinks(plan: Plan, flight: Flight, review: Review, shortfall: Shortfall) -> List<Clip> {
   search = Search {
     flight,
@@ -45,18 +46,20 @@ pub fn downlinks(plan: Plan, flight: Flight, review: Review, shortfall: Shortfal
     ),
   }
 
-  var found = List<(Int, Clip)>()
+  var found = List<((Int, Int, Bool), Clip)>()
   for place, clip in plan.schedule.clips {
     if shortfall == :lost(clip.id) { break }
     next = plan.schedule.clips.get(place + 1)
     span = Span { start: clip.end, end: next?.start else flight.seconds() }
-    fit = search.best_fit(Gap { span, next }) else continue
-
-    // Trimming moves the turn that follows, which can bring it into the Sun sooner.
-    found.extend([(fit.saved, search.trimmed(fit)), (fit.saved, fit.clip)])
+    gap = Gap { span, next }
+    fit = search.best_fit(gap) else continue
+    for part in search.trimmed(gap, fit) {
+      waits = part.start > fit.clip.start and spans.covers(search.in_view, part.start - 1)
+      found.push(((-fit.saved, part.span().seconds(), waits), part))
+    }
   }
 
-  found.sorted_by(((saved, clip)) => (-saved, clip.span().seconds())).map(((_, clip)) => clip)
+  found.sorted_by(((rank, _)) => rank).map(((_, clip)) => clip)
 }
 
 // The roll that saves most, then keeps well clear of the Sun, and then turns least.
@@ -105,24 +108,21 @@ fn Search.fit(self, gap: Gap, draft: Clip) -> Fit? {
   }
 }
 
-// The span has just the seconds that the route to the clip needs.
+// The span runs up to the clip, and has at least the seconds that the route needs.
 fn Search.route_margin(self, from: Attitude, route: Route, span: Span, clip: Clip) -> F64 {
-  corner = span.start + route.first.seconds
+  turn = Turn { from, start: span.start, clip, route, missing: 0 }
+  corner = span.start + turn.seconds_to_detour()
+  (first, last) = (Span { ..span, end: corner }, Span { ..span, start: corner })
   min(
-    @leg_margin(from, route.first.goal, Span { ..span, end: corner }, @rate_of(route.first, clip)),
-    @leg_margin(
-      route.first.goal,
-      route.last.goal,
-      Span { ..span, start: corner },
-      @rate_of(route.last, clip),
-    ),
+    @leg_margin(from, route.first.goal, first, @rate_of(route.first, first, clip)),
+    @leg_margin(route.first.goal, route.last.goal, last, @rate_of(route.last, last, clip)),
   )
 }
 
-// Even with no seconds to spare, a gentle leg is a little slower, since it fills its last one.
-fn Search.rate_of(self, leg: Leg, clip: Clip) -> F64 {
+// A gentle leg fills its span. Even with no seconds to spare, that makes it a little slower.
+fn Search.rate_of(self, leg: Leg, span: Span, clip: Clip) -> F64 {
   if not clip.is_gentle or leg.seconds == 0 { return @flight.world.limit() }
-  pace.to_degrees(leg.angle) / F64(leg.seconds)
+  pace.to_degrees(leg.angle) / F64(span.seconds())
 }
 
 // How far a leg that starts with the span stays outside the keep-out, in the seconds that had no
@@ -139,17 +139,29 @@ fn Search.leg_margin(self, from: Attitude, goal: Attitude, span: Span, rate: F64
   closest - F64(world.mission.keep_out)
 }
 
-// The shortest part of a fit that saves as much.
-fn Search.trimmed(self, fit: Fit) -> Clip {
-  var shortest = fit.clip
-  for pass in spans.within(@in_view, fit.clip.span()) {
-    ends = List.filled_by(fit.clip.end - pass.start, i => pass.start + 1 + i)
-    enough = ends.partition_point(end => @saved_by(Span { start: pass.start, end }) < fit.saved)
-    part = Clip { ..fit.clip, start: pass.start, end: ends.get(enough) else continue }
-    if part.span().seconds() < shortest.span().seconds() { shortest = part }
+// The shortest part of a fit that saves as much and stays clear of the Sun, and the earliest of
+// those. In case flying it shows otherwise, this also gives the shortest that keeps the fit's end.
+// That moves no turn, since the craft only waits for a later start.
+fn Search.trimmed(self, gap: Gap, fit: Fit) -> List<Clip> {
+  var shortest = fit.clip, start = fit.clip.start
+  for end in fit.clip.start + 1..=fit.clip.end {
+    if @saved_by(Span { start, end }) < fit.saved { continue }
+    while @saved_by(Span { start: start + 1, end }) >= fit.saved { start += 1 }
+    part = Clip { ..fit.clip, start, end }
+    if part.span().seconds() < shortest.span().seconds() and @can_leave(gap, part) {
+      shortest = part
+    }
   }
 
-  shortest
+  [shortest, Clip { ..fit.clip, start }]
+}
+
+// An earlier end starts the next turn sooner, and slows a gentle one. Either can bring new Sun.
+fn Search.can_leave(self, gap: Gap, part: Clip) -> Bool {
+  next = gap.next else return true
+  aimed = @flight.world.aim(part, part.end)
+  way_on = Route(@flight.world, aimed, next, next.start)
+  @route_margin(aimed, way_on, Span { ..gap.span, start: part.end }, next) >= 0.0
 }
 
 // How much of the shortfall is saved by pointing at Earth for a span that's now free. The room that

@@ -120,6 +120,13 @@ test "before an ordinary turn, the same downlink comes as early as it can" {
   expect clip.span() == Span { start: 9000, end: 9530 }
 }
 
+test "a downlink that runs into the next one is shorter by the lock-on that they share" {
+  // The turn from Plato lasts until 2744 s, and the planned downlink sends 1,400 Mbit.
+  clips = [plato, rolled(2, 7000, 7100, -90), imaging(3, :langrenus, 7100, 18_993)]
+  (clip, after) = mend(plan_of(clips, Mission {}), :left_aboard) else panic("there's room")
+  expect clip == rolled(4, 7000 - 12_600 / 20, 7000, -90) and after.recorder.total().aboard == 0
+}
+
 // A change to one of the sample's clips.
 data Visit { roll: Bearing, detour: Detour?, is_gentle: Bool, is_kept: Bool }
 type Visits = List<Visit> where it.size <= 6

@@ -1,5 +1,7 @@
-import test_tabs { css, open_tab }
-import ./page_helpers { number, points }
+import test_tabs { BrowserTab, css, open_tab }
+import ../drawing/fills { is_filled }
+import ../rules/mission { Mission }
+import ./page_helpers { number, open_sample, points }
 
 with test_tabs
 
@@ -41,6 +43,23 @@ test "as contact is lost, the antenna is on Earth and Earth is on the Moon's edg
   }
 
   expect points(tab, ".sky .moon").any(point => (point.x - 55.0).hypot(point.y) < 2.0)
+}
+
+fn mark(tab: BrowserTab, selector: Str) -> Point {
+  Point { x: number(tab, selector, "cx"), y: number(tab, selector, "cy") }
+}
+
+test "the Moon stays shaded, and the sky clear, as its edge crosses the map's rim" {
+  for (sun_longitude, seconds) in [(10, [8427, 8428, 8429]), (30, [9025, 9026, 9027])] {
+    tab = open_sample(Mission { sun_longitude })
+    for second in seconds {
+      tab.type("Time", "{second}")
+      moon = tab.attribute(css(".sky .moon"), "d") else panic("the Moon is drawn")
+      expect tab.is_visible("In view")
+      expect not is_filled(moon, Point {}) and not is_filled(moon, mark(tab, ".sky .earth circle"))
+      if sun_longitude == 10 { expect is_filled(moon, mark(tab, ".sky .camera")) }
+    }
+  }
 }
 
 test "the readouts change at the very second that a turn starts or ends, or Earth sets" {

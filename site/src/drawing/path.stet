@@ -14,6 +14,19 @@ pub fn line(points: [Point]) -> Text {
 
 pub fn polygon(points: [Point]) -> Text { "{line(points)}Z " }
 
+// Whether a polygon has a point inside it, by the even-odd rule.
+pub fn encloses(corners: [Point], point: Point) -> Bool {
+  var is_inside = false
+  for i, corner in corners {
+    (from, to) = (corner - point, corners[(i + 1) % corners.size] - point)
+    if (from.y > 0.0) != (to.y > 0.0) and (from.cross(to) > 0.0) == (to.y > 0.0) {
+      is_inside = not is_inside
+    }
+  }
+
+  is_inside
+}
+
 pub fn circle(center: Point, radius: F64) -> Text {
   (left, right) = (center - Point { x: radius }, center + Point { x: radius })
   "M {left.pair()} A 1,1 0 0 0 {right.pair()} A 1,1 0 0 0 {left.pair()} Z "

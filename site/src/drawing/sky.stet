@@ -44,9 +44,13 @@ pub fn moon_outline(world: World, second: Int) -> Text {
   nadir = -world.orbit.position(second).unit()
   angle = (moon.radius / world.orbit.radius).asin().to_degrees()
   limb = Compass.around(nadir).ring(angle, 120)
-  outline = path.polygon(curve(world.sun, limb + [limb[0]]))
-  covers_rim = nadir.degrees_to(-world.sun.up) < angle
-  if covers_rim { outline + path.circle(Point {}, 180.0) } else { outline }
+  corners = curve(world.sun, limb + [limb[0]])
+
+  // If the Moon covers the rim, it's outside this outline. Only the outline as it's drawn can say
+  // so, since its straight sides fall short of the true edge.
+  outline = path.polygon(corners)
+  is_inside = path.encloses(corners, place(world.sun, nadir))
+  if is_inside { outline } else { outline + path.circle(Point {}, 180.0) }
 }
 
 // Near the rim, neighboring directions can be far apart on the map. A straight line between them

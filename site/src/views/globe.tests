@@ -1,7 +1,8 @@
 import test_tabs { BrowserTab, css, open_tab }
+import ../drawing/fills { is_filled }
 import ../rules/helpers { imaging, plain, plan_of, rolled }
 import ../rules/mission { Mission }
-import ./page_helpers { middle, open_plan, points }
+import ./page_helpers { middle, open_plan, open_sample, points }
 
 with test_tabs
 
@@ -61,6 +62,14 @@ test "night falls on the side away from the Sun, which is to the right" {
   // An arc's radii are written as a pair too, which would be a point off the disc.
   night = points(open_tab("/"), ".night").filter(point => point.length() < 150.0)
   expect middle(night).x < 0.0
+}
+
+test "with the Sun at right angles to the view, or nearly, the right half is lit and the left dark" {
+  tab = open_sample(Mission { sun_latitude: 0, sun_longitude: each(125, 126, 127) })
+  night = tab.attribute(css(".night"), "d") else panic("the night is drawn")
+  for y in [-100.0, 0.0, 100.0] {
+    expect is_filled(night, Point { x: -70.0, y }) and not is_filled(night, Point { x: 70.0, y })
+  }
 }
 
 test "the craft is drawn turning at its limit, and doesn't hurry for a short gap" {

@@ -41,11 +41,18 @@ pub fn Lens.moon_disc(self) -> Text { path.circle(@project(Vector {}), moon.radi
 
 // A closed loop of unit vectors on the Moon's surface. Where it goes round the back, it follows the
 // limb.
-pub fn Lens.patch(self, ring: [Vector]) -> Text {
+pub fn Lens.patch(self, ring: [Vector]) -> Text { @outline(ring, -@eye.up) }
+
+// The hidden part of a loop is pushed out to the limb, straight away from a point on the far side.
+// So the outline encloses whichever side of the loop doesn't have that point.
+fn Lens.outline(self, ring: [Vector], behind: Vector) -> Text {
   (center, radius) = (@project(Vector {}), moon.radius * @scale)
-  offsets = ring.map(
-    it => @flatten(it) * (radius / if @faces(it) { 1.0 } else { max(@flatten(it).length(), 1e-12) })
-  )
+  offsets = ring.map(it => {
+    if @faces(it) { return @flatten(it) * radius }
+    pushed = @flatten(it - behind * (it.dot(@eye.up) / behind.dot(@eye.up)))
+    pushed * (radius / max(pushed.length(), 1e-12))
+  })
+
   var outline = "M {(center + offsets[0]).pair()} "
   for from in 0..ring.size {
     to = (from + 1) % ring.size
@@ -64,9 +71,9 @@ pub fn Lens.patch(self, ring: [Vector]) -> Text {
 
 // The surface within `angle` of a point, to be filled by the even-odd rule.
 pub fn Lens.cap(self, center: Vector, angle: F64) -> Text {
-  edge = @patch(Compass.around(center).ring(angle, 60))
-
-  // The loop encloses the side that doesn't have the very back of the Moon, which may be the wrong
-  // one.
-  if center.degrees_to(-@eye.up) < angle { edge + @moon_disc() } else { edge }
+  // A point that's near the cap's edge could be on one side of it, and on the other as it's drawn.
+  behind = (@eye.ring(135.0, 4) + [-@eye.up]).max_by(it => (center.degrees_to(it) - angle).abs())
+    else panic("there are five to choose from")
+  edge = @outline(Compass.around(center).ring(angle, 60), behind)
+  if center.degrees_to(behind) < angle { edge + @moon_disc() } else { edge }
 }

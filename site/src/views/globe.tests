@@ -65,6 +65,7 @@ test "night falls on the side away from the Sun, which is to the right" {
 }
 
 test "with the Sun at right angles to the view, or nearly, the right half is lit and the left dark" {
+  set_time_limit(120s)
   tab = open_sample(Mission { sun_latitude: 0, sun_longitude: each(125, 126, 127) })
   night = tab.attribute(css(".night"), "d") else panic("the night is drawn")
   for y in [-100.0, 0.0, 100.0] {

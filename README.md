@@ -185,7 +185,8 @@ all read one list of attitudes, with one for each second.
 What the page draws, the findings that only waste time, dragging, the detour search, the other
 remedies and opening an older plan are only tested. The tests export generated plans, and judge the
 files by rules/reference.tests, which works out the rotations, the Sun's angle and what the Moon
-hides by other formulas.
+hides by other formulas. They read the night and the sky map's Moon back by drawing/fills.tests,
+which tells the points that a path fills.
 
 ## What was decided
 
@@ -217,7 +218,11 @@ The brief leaves these open.
   will do, and Checks then lists those seconds.
 - The sequence's findings list a loss on its clip's row, and what's left aboard on the last row. The
   dialog's preview leaves out the four amounts, as it does the quaternions.
-- A turn has at most one detour, which stays with the clip that it leads to.
+- A turn has at most one detour, which stays with the clip that it leads to. **Add a detour** puts
+  its margin from the Sun before fitting the gap, so it can leave the gap too short where a closer
+  detour would fit. Checks then lists the missing seconds.
+- **Start … s later** moves the whole clip, and shortens it only if the next clip or the timeline's
+  end is in the way. So it can move a trimmed clip's end out of view again.
 - A turn's block is hollow, and its Rate has three decimals, whenever its switch is on, even if its
   gap is too short. A new clip's turn is ordinary, including one that a button adds. The turn after
   it stays gentle, in the time that's left.

@@ -173,8 +173,8 @@ all read one list of attitudes, with one for each second.
 **A clip that's added without a notice has its target in view throughout.**
 - *Proved:* any place that the search finds has the target found to be in view in each second. The
   free time that a notice goes by is exactly the seconds with the target in view and no clip.
-- *Only tested:* that the search finds a place when there is one, that a brief one has time for both
-  turns, and that the page gives the right notice.
+- *Only tested:* working out what's in view, that the search finds a place when there is one, that a
+  tight one has time for both turns, and that the page gives the right notice.
 
 **Clips never overlap, and editing one never loses another.**
 - *Proved:* no two clips overlap, and a plan takes any clip that wouldn't. Changing or deleting a

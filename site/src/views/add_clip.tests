@@ -1,5 +1,5 @@
 import test_tabs { BrowserTab, css, open_tab }
-import ../rules/helpers { downlink, plan_of }
+import ../rules/helpers { downlink, plan_of, rolled }
 import ../rules/mission { Mission }
 import ./page_helpers { block, open_plan, open_sample, saved_plan }
 
@@ -73,6 +73,15 @@ test "a clip that goes by the playhead says whether it's the view or the turns t
   add_crater(tab, name)
   expect tab.has_text(css(".toast"), "{why}, so its clip is by the playhead.")
   expect times_of(tab, 7) == (3900, 4800)
+}
+
+test "a downlink whose turns don't fit goes by the playhead, for 3 minutes if 15 won't fit" {
+  tab = open_plan(plan_of([rolled(1, 0, 1000, -90), rolled(2, 1600, 18_993, -90)], Mission {}))
+  expect tab.value("Time") == "1000"
+  tab.click("Add downlink")
+  why = "Earth is in view in free time, but the turns don't fit, so its clip is by the playhead."
+  expect times_of(tab, 3) == (1000, 1180) and tab.has_text(css(".toast"), why)
+  expect tab.texts(css(".totals dd"))[1] == "450 s"
 }
 
 test "a crater that's never in view is added with a warning" {

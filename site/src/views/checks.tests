@@ -2,7 +2,8 @@ import test_tabs { BrowserTab, css, open_tab }
 import ../rules/clip { Detour }
 import ../rules/helpers { downlink, imaging, plan_of, rolled }
 import ../rules/mission { Mission }
-import ./page_helpers { block, open_plan, open_sample, saved_plan }
+import ../rules/sample
+import ./page_helpers { block, enter, open_plan, open_sample, saved_plan }
 
 with test_tabs
 
@@ -40,6 +41,98 @@ test "a double click mends just one finding" {
   tab = open_tab("/")
   tab.double_click("Start 244 s later")
   expect tab.count(css(".findings li")) == 3
+}
+
+test "a double click on the trim doesn't press the button that takes its place" {
+  tab = open_tab("/")
+  tab.double_click(trim)
+  expect saved_plan(tab) == sample.plan().with_clip(rolled(2, 2500, 3517, -90))
+  expect tab.texts(css(".findings li:nth-child(3) .small")) == ["Add a downlink"]
+}
+
+test "a later start moves the whole clip, even if that hides a trimmed end again" {
+  tab = open_tab("/")
+  tab.click(trim)
+  tab.click("Start 244 s later")
+  expect saved_plan(tab).schedule.get(2) == rolled(2, 2744, 3761, -90)
+  totals = tab.texts(css(".totals dd"))
+  expect totals[1] == "0 s" and totals[3] == "36 min 13 s"
+  expect tab.has_text(css(".findings li", showing: "Earth behind the Moon for 244 s"), trim)
+}
+
+test "a later start shortens a clip if the next one is in the way" {
+  clips = [rolled(1, 0, 100, -90), rolled(2, 150, 500, -30), rolled(3, 600, 900, -30)]
+  tab = open_plan(plan_of(clips, Mission {}))
+  tab.click("Start 250 s later")
+  expect saved_plan(tab).schedule.clips == [clips[0], rolled(2, 400, 600, -30), clips[2]]
+  expect tab.texts(css(".totals dd"))[3] == "10 min" and tab.is_visible("All checks pass")
+}
+
+test "a short gap has no button if its clip has no room to start later" {
+  clips = [rolled(1, 0, 100, -90), rolled(2, 150, 250, -30), rolled(3, 300, 600, -30)]
+  tab = open_plan(plan_of(clips, Mission {}))
+  expect advice_on(tab, "Gap too short by 250 s")
+    == ["There's no room to start this clip later, so move it or its neighbors."]
+}
+
+// What each finding with these words says, in place of a button.
+fn advice_on(tab: BrowserTab, finding: Str) -> List<Text> {
+  var advice = List<Text>()
+  for place, summary in tab.texts(css(".findings strong")) {
+    if not summary.starts_with(finding) { continue }
+    row = ".findings li:nth-child({place + 1})"
+    expect tab.count(css("{row} .small")) == 0
+    advice.append(tab.texts(css("{row} p")))
+  }
+
+  advice
+}
+
+test "a sunstruck crater, a dark one and a pass that's too fast each get advice" {
+  tab = open_sample(Mission { sun_latitude: 0, sun_longitude: 126 })
+  expect tab.has_text(css(".findings li", showing: "Sun in the camera for 265 s"), "Image Tycho")
+  expect advice_on(tab, "Sun in the camera for 265 s")
+    == ["Use another part of the pass, or another crater."]
+  expect advice_on(tab, "Crater in darkness")
+    == List.filled(4, Text("Choose a sunlit crater, or move the Sun in the Mission tab."))
+  expect advice_on(open_sample(Mission { turn_rate: 0.1 }), "Too fast to track") == List.filled(
+    4,
+    Text("Fly higher, raise the rate limit, or image before the craft is overhead."),
+  )
+}
+
+test "a sunstruck hold points to its clip, and rolling that clip clears both" {
+  tab = open_plan(plan_of([rolled(1, 100, 200, 90)], Mission { sun_longitude: 90 }))
+  expect tab.texts(css(".findings strong"))
+    == [100, 100, 18_793].map(seconds => "Sun in the camera for {seconds} s")
+  hold = "This holds the attitude of the clip beside it, so change that clip."
+  expect tab.texts(css(".findings li > :last-child")) == [hold, "Roll away from the Sun", hold]
+  tab.click("Roll away from the Sun")
+  expect saved_plan(tab).schedule.clips == [rolled(1, 100, 200, -91)]
+  expect tab.is_visible("All checks pass")
+}
+
+test "a detour keeps its margin from the Sun, even where a closer one would fit the gap" {
+  tab = open_plan(sample.plan().with_clip(rolled(5, 14_900, 16_310, 150)) else panic("it fits"))
+  tab.click("Add a detour")
+  expect saved_plan(tab).schedule.get(6)?.detour == Detour { sun_angle: 50, bearing: 80 }
+  expect tab.texts(css(".totals dd"))[0] == "0 s"
+  tab.click(css("[role=tab]", showing: "Checks"))
+  tab.click("Gap too short by 15 s Turn to Clavius, at 4:43:20")
+  enter(tab, "Detour from Sun (°)", "40")
+  enter(tab, "Around Sun (°)", "70")
+  expect saved_plan(tab).schedule.get(6)?.detour == Detour { sun_angle: 40, bearing: 70 }
+  expect tab.texts(css(".totals dd"))[0] == "0 s" and tab.count(css(".findings li")) == 0
+  expect tab.texts(css(".figures dt"))[2] == "Spare"
+}
+
+test "a detour through the Sun is replaced with a safe one" {
+  clavius = Clip { ..sample.plan().schedule.clips[5], detour: Detour { sun_angle: 0, bearing: 0 } }
+  tab = open_plan(sample.plan().with_clip(clavius) else panic("it hasn't moved"))
+  expect tab.texts(css(".totals dd"))[0] == "381 s"
+  tab.click("Find a safe detour")
+  expect saved_plan(tab).schedule.get(6)?.detour == Detour { sun_angle: 50, bearing: 80 }
+  expect tab.texts(css(".totals dd"))[0] == "0 s"
 }
 
 test "a turn that ends in the Sun says that no detour will do" {

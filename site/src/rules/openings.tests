@@ -1,50 +1,57 @@
 import ./flight { Flight }
-import ./helpers { Sketch, downlink, plain, plan_of, rolled, sketched }
+import ./helpers { Sketch, downlink, imaging, plain, plan_of, rolled, sketched }
 import ./mission { Mission }
 import ./moon { Crater }
 import ./reference
 
 test "a downlink starts now, or when Earth rises, or after time for a turn" {
   plan = plan_of([downlink(1, 0, 500)])
-  expect next(plan, :earth, 1000) == downlink(2, 1000, 1900)
-  expect next(plan, :earth, 1800) == downlink(2, 1800, 2139)
-  expect next(plan, :earth, 3000) == downlink(2, 4928, 5828)
-  expect next(plan, :earth, each(100, 7067)) == downlink(2, 620, 1520)
+  expect place(plan, :earth, 1000) == :found(downlink(2, 1000, 1900))
+  expect place(plan, :earth, 1800) == :found(downlink(2, 1800, 2139))
+  expect place(plan, :earth, 3000) == :found(downlink(2, 4928, 5828))
+  expect place(plan, :earth, each(100, 7067)) == :found(downlink(2, 620, 1520))
 }
 
 test "a crater's clip is centered on its pass" {
   // Peary is 88.7° along the lap, which is at 1742 s.
-  clip = next(plan_of([]), :crater(:peary), 0) else panic("there's a pass")
+  :found(clip) = place(plan_of([]), :crater(:peary), 0) else panic("there's a pass")
   expect ((clip.start + clip.end) / 2 - 1742).abs() <= 1
 }
 
 test "a crater that never rises has no opening, but can still be placed" {
-  expect next(plan_of([]), :crater(:langrenus), 0) is none
-  expect anywhere(plan_of([]), :crater(:langrenus), 50)?.start == 50
-  expect anywhere(plan_of([downlink(1, 0, 7000)]), :earth, 50) is none
+  now = each(0, 50)
+  expect place(plan_of([]), :crater(:langrenus), now)
+    == :out_of_view(imaging(1, :langrenus, now, now + 900))
+}
+
+test "a timeline with under 3 minutes free has no room by the playhead" {
+  plan = plan_of([downlink(1, 0, 7000)])
+  expect by_playhead(plan, downlink(2, 0, 1), 50) is none
+  expect place(plan, :crater(:langrenus), 50) is :timeline_full
 }
 
 test "a new clip keeps above the least elevation, however brief that makes its pass" {
   plan = plan_of([], Mission { ..plain, least_elevation: each(10, 30, 60) })
-  clip = next(plan, :crater(:peary), 0) else panic("there's a pass")
+  :found(clip) = place(plan, :crater(:peary), 0) else panic("there's a pass")
   expect in_view(World(plan.mission), :crater(:peary), plan.seconds()) == [clip.span()]
 }
 
 test "a tight stretch is the one that the playhead is in, or the next, or else an earlier one" {
   // No gap has time for turns of 120°, and none needs a turn.
   clips = [downlink(1, 0, 500), downlink(2, 600, 1000), downlink(3, 1001, 7067)]
-  expect next(plan_of(clips), :earth, each(0, 550, 599, 1001)) == downlink(4, 500, 600)
-  expect next(plan_of(clips), :earth, each(600, 1000)) == downlink(4, 1000, 1001)
+  expect place(plan_of(clips), :earth, each(0, 550, 599, 1001)) == :found(downlink(4, 500, 600))
+  expect place(plan_of(clips), :earth, each(600, 1000)) == :found(downlink(4, 1000, 1001))
 }
 
 test "a tight stretch leaves just the seconds that its turns need, and a clip is at most 900 s" {
   // A turn takes 20 s a degree.
   slow = Mission { ..plain, turn_rate: 0.05 }
   plan = plan_of([rolled(1, 0, 100, 10), rolled(2, 1000, 7067, -5)], slow)
-  expect next(plan, :earth, 0) == downlink(3, 300, 900)
-  expect next(plan_of([rolled(1, 0, 100, 10), rolled(2, 2000, 7067, -5)], slow), :earth, 0)
-    == downlink(3, 300, 1200)
-  expect next(plan_of([rolled(1, 0, 100, 10), rolled(2, 400, 7067, -5)], slow), :earth, 0) is none
+  expect place(plan, :earth, 0) == :found(downlink(3, 300, 900))
+  expect place(plan_of([rolled(1, 0, 100, 10), rolled(2, 2000, 7067, -5)], slow), :earth, 0)
+    == :found(downlink(3, 300, 1200))
+  expect place(plan_of([rolled(1, 0, 100, 10), rolled(2, 400, 7067, -5)], slow), :earth, 0)
+    == :no_time_to_turn(downlink(3, 100, 280))
 }
 
 // Whether the Moon leaves a target in view for all of a second, by the reference's formulas.
@@ -101,7 +108,7 @@ test "wherever a clip could be typed in, in view and with time to turn, a place 
   set_time_limit(120s)
   plan = crowded(mission, sketches)
   typed = rival(plan, pick, length) else return
-  clip = next(plan, typed.target, now % plan.seconds()) else {
+  :found(clip) = place(plan, typed.target, now % plan.seconds()) else {
     expect not is_workable(plan, typed)
     return
   }

@@ -1,7 +1,7 @@
 import icons { Icon }
 import widgets/menus
 import widgets/toasts
-import ../rules/clip { Target }
+import ../rules/clip { Clip, Target }
 import ../rules/moon { Crater }
 import ../rules/openings
 import ../state/planner
@@ -39,21 +39,22 @@ fn prospect(crater: Crater) -> Text {
 }
 
 fn add(target: Target) {
-  (plan, now) = (planner.settled, playback.second)
-  in_view = openings.next(plan, target, now)
-  clip = (if in_view is none { openings.anywhere(plan, target, now) } else { in_view })
-    else return toasts.show("The timeline is full. Trim a clip, or add an orbit.", kind: :warning)
-
-  if in_view is none {
-    why = if openings.free_in_view(plan, target).is_empty() {
-      "No free stretch has {target.label()} in view"
-    } else {
-      "{target.label()} is in view in free time, but the turns don't fit"
-    }
-
-    toasts.show("{why}, so its clip is by the playhead.", kind: :warning)
+  match openings.place(planner.settled, target, playback.second) {
+    :found(clip) => put(clip)
+    :out_of_view(clip) => put_by_playhead(clip, "No free stretch has {target.label()} in view")
+    :no_time_to_turn(clip) =>
+      put_by_playhead(clip, "{target.label()} is in view in free time, but the turns don't fit")
+    :timeline_full =>
+      toasts.show("The timeline is full. Trim a clip, or add an orbit.", kind: :warning)
   }
+}
 
+fn put_by_playhead(clip: Clip, why: Str) {
+  toasts.show("{why}, so its clip is by the playhead.", kind: :warning)
+  put(clip)
+}
+
+fn put(clip: Clip) {
   planner.put(clip)
   selection.select_clip(clip)
 }

@@ -192,6 +192,21 @@ test "a gentle turn takes the ordinary path steadily, and changes no other secon
   expect_gentle(sketched(mission, sketches))
 }
 
+test "a turn's sweeps, which the downlink search goes by, are where the craft is flown" (
+  mission: Mission,
+  sketches: List<Sketch>,
+) {
+  set_time_limit(120s)
+  flight = Flight(sketched(mission, sketches))
+  for turn in flight.turns.filter(it => it.missing == 0) {
+    (first, last) = turn.sweeps(flight.world)
+    for second in turn.start..turn.clip.start {
+      swept = (if first.span.has(second) { first } else { last }).attitude(second)
+      expect Axes(swept).degrees_to(Axes(flight.attitude(second))) < 4e-6
+    }
+  }
+}
+
 test "each of the sample's turns can be gentle, with a detour or without" {
   set_time_limit(120s)
   expect_gentle(gentle_sample(each(1..=6), detour: each(none, Detour {

@@ -4,13 +4,13 @@ import ./attitude { Attitude }
 import ./clip { Clip }
 import ./detours
 import ./flight { Flight }
+import ./mission { Bearing }
 import ./openings
-import ./pace
 import ./plan { Plan }
 import ./recorder { Shortfall }
 import ./review { Review }
 import ./spans { Span }
-import ./turn { Leg, Route, Turn }
+import ./turn { Route, Sweep, Turn }
 
 // `in_view` has the seconds with Earth in view, and `sunless` those that have to stay clear of the
 // Sun.
@@ -32,8 +32,13 @@ data Fit { clip: Clip, saved: Int, margin_in: F64, margin_on: F64 }
 
 fn Fit.margin(self) -> F64 { min(@margin_in, @margin_on) }
 
-// Downlinks that should lessen a shortfall. Those that save most come first, then the shortest, and
-// then those that start as soon as they could.
+// The least of these is the best. A downlink `waits` if it could have had contact any sooner.
+data Rank is Ordered { mbit_left: Int, seconds: Int, waits: Bool }
+
+// A detour means trying the whole sky, so that's only done at every so many degrees of roll.
+const detour_roll_step = 10
+
+// Downlinks that should lessen a shortfall, best first.
 pub fn downlinks(plan: Plan, flight: Flight, review: Review, shortfall: Shortfall) -> List<Clip> {
   search = Search {
     flight,
@@ -46,36 +51,54 @@ pub fn downlinks(plan: Plan, flight: Flight, review: Review, shortfall: Shortfal
     ),
   }
 
-  var found = List<((Int, Int, Bool), Clip)>()
+  var found = List<(Rank, Clip)>()
   for place, clip in plan.schedule.clips {
     if shortfall == :lost(clip.id) { break }
     next = plan.schedule.clips.get(place + 1)
     span = Span { start: clip.end, end: next?.start else flight.seconds() }
     gap = Gap { span, next }
     fit = search.best_fit(gap) else continue
-    for part in search.trimmed(gap, fit) {
-      waits = part.start > fit.clip.start and spans.covers(search.in_view, part.start - 1)
-      found.push(((-fit.saved, part.span().seconds(), waits), part))
+    parts = search.parts_of(fit)
+
+    // Flying the shortest may show harm that the estimate missed. So the last part is offered too.
+    // It moves no turn, since it keeps the fit's end and the craft only waits for a later start.
+    for part in [search.shortest_clear(gap, fit, parts), parts[parts.size - 1]] {
+      found.push((search.rank(fit, part), Clip { ..fit.clip, start: part.start, end: part.end }))
     }
   }
 
   found.sorted_by(((rank, _)) => rank).map(((_, clip)) => clip)
 }
 
+fn Search.rank(self, fit: Fit, part: Span) -> Rank {
+  Rank {
+    mbit_left: @review.recorder.mbit_of(@shortfall) - fit.saved,
+    seconds: part.seconds(),
+    waits: part.start > fit.clip.start and spans.covers(@in_view, part.start - 1),
+  }
+}
+
 // The roll that saves most, then keeps well clear of the Sun, and then turns least.
 fn Search.best_fit(self, gap: Gap) -> Fit? {
   if @saved_by(gap.span) == 0 { return none }
-  direct = List
-    .filled_by(360, i => Clip { id: @id, target: :earth, start: 0, end: 1, roll: 180 - i })
-    .filter_map(draft => @fit(gap, draft))
+
+  // Each roll is tried once, as -180° is the same as 180°. A tie goes to the first, or highest.
+  var direct = List<Fit>()
+  for roll in reverse -179..=180 {
+    draft = @draft(gap, roll) else continue
+    direct.push(@fit(gap, draft) else continue)
+  }
+
   var clear = direct.filter(fit => fit.margin() >= 0.0)
 
   // A detour is worth trying if only the way in spoils a better roll.
   most = clear.map(fit => fit.saved).max() else 0
   for fit in direct {
-    if fit.saved <= most or fit.margin_on < 0.0 or fit.clip.roll % 10 != 0 { continue }
-    detoured =
-      detours.grid(@flight.world).filter_map(detour => @fit(gap, Clip { ..fit.clip, detour }))
+    if fit.saved <= most or fit.margin_on < 0.0 { continue }
+    if fit.clip.roll % detour_roll_step != 0 { continue }
+    least = clear.map(it => it.saved).max() else 1
+    detoured = detours.grid(@flight.world)
+      .filter_map(detour => @fit(gap, Clip { ..fit.clip, detour }, least: least))
     clear.append(detoured.filter(it => it.margin() >= 0.0))
   }
 
@@ -85,83 +108,79 @@ fn Search.best_fit(self, gap: Gap) -> Fit? {
   })
 }
 
-// Fits a downlink with the draft's roll and detour into a gap, if it would save anything.
-fn Search.fit(self, gap: Gap, draft: Clip) -> Fit? {
-  world = @flight.world
-  (from, aimed) = (@flight.attitude(gap.span.start), world.aim(draft, gap.span.start))
-  way_in = Route(world, from, draft, gap.span.start)
+// A downlink at some roll that has all of a gap but the turn that follows it.
+fn Search.draft(self, gap: Gap, roll: Bearing) -> Clip? {
+  whole = Clip { id: @id, target: :earth, start: gap.span.start, end: gap.span.end, roll }
+  next = gap.next else return whole
+  way_on = Route(@flight.world, @flight.world.aim(whole, whole.start), next, next.start)
+  whole.with_times(whole.start, whole.end - way_on.seconds())
+}
 
-  // With no clip to follow, the craft holds the downlink's attitude.
-  next = gap.next else Clip { ..draft, detour: none }
-  way_on = Route(world, aimed, next, gap.span.end)
-  clip = try draft.with_times(gap.span.start + way_in.seconds(), gap.span.end - way_on.seconds())
+// Starts a draft as soon as the craft can turn to it, if it would then save at least `least` Mbit.
+fn Search.fit(self, gap: Gap, draft: Clip, least: Int = 1) -> Fit? {
+  (world, from) = (@flight.world, @flight.attitude(gap.span.start))
+  way_in = Route(world, from, draft, gap.span.start)
+  clip = try draft.with_times(gap.span.start + way_in.seconds(), draft.end)
   saved = @saved_by(clip.span())
-  if saved == 0 { return none }
+  if saved < least { return none }
+  aimed = way_in.last.goal
+  held = Sweep { from: aimed, goal: aimed, span: clip.span(), rate: 0.0 }
   Fit {
     clip,
     saved,
-    margin_in: @route_margin(from, way_in, Span { ..gap.span, end: clip.start }, clip),
-    margin_on: min(
-      @leg_margin(aimed, aimed, clip.span(), 0.0),
-      @route_margin(aimed, way_on, Span { ..gap.span, start: clip.end }, next),
-    ),
+    margin_in: @turn_margin(Turn(world, from, gap.span.start, clip)),
+    margin_on: min(@margin(held), @margin_leaving(gap, aimed, clip.end)),
   }
 }
 
-// The span runs up to the clip, and has at least the seconds that the route needs.
-fn Search.route_margin(self, from: Attitude, route: Route, span: Span, clip: Clip) -> F64 {
-  turn = Turn { from, start: span.start, clip, route, missing: 0 }
-  corner = span.start + turn.seconds_to_detour()
-  (first, last) = (Span { ..span, end: corner }, Span { ..span, start: corner })
-  min(
-    @leg_margin(from, route.first.goal, first, @rate_of(route.first, first, clip)),
-    @leg_margin(route.first.goal, route.last.goal, last, @rate_of(route.last, last, clip)),
-  )
-}
-
-// A gentle leg fills its span. Even with no seconds to spare, that makes it a little slower.
-fn Search.rate_of(self, leg: Leg, span: Span, clip: Clip) -> F64 {
-  if not clip.is_gentle or leg.seconds == 0 { return @flight.world.limit() }
-  pace.to_degrees(leg.angle) / F64(span.seconds())
-}
-
-// How far a leg that starts with the span stays outside the keep-out, in the seconds that had no
-// Sun. It never relies on the Moon's shadow.
-fn Search.leg_margin(self, from: Attitude, goal: Attitude, span: Span, rate: F64) -> F64 {
-  world = @flight.world
-  var closest = 180.0
-  for part in spans.within(@sunless, span) {
-    first = from.toward(goal, rate * F64(part.start - span.start))
-    last = from.toward(goal, rate * F64(part.end - span.start))
-    closest = min(closest, world.closest_to_sun(first, last))
-  }
-
-  closest - F64(world.mission.keep_out)
-}
-
-// The shortest part of a fit that saves as much and stays clear of the Sun, and the earliest of
-// those. In case flying it shows otherwise, this also gives the shortest that keeps the fit's end.
-// That moves no turn, since the craft only waits for a later start.
-fn Search.trimmed(self, gap: Gap, fit: Fit) -> List<Clip> {
-  var shortest = fit.clip, start = fit.clip.start
+// The parts of a fit that save as much as it does: one for each end, with the latest start.
+fn Search.parts_of(self, fit: Fit) -> List<Span> {
+  var parts = List<Span>(), start = fit.clip.start
   for end in fit.clip.start + 1..=fit.clip.end {
-    if @saved_by(Span { start, end }) < fit.saved { continue }
+    if parts.is_empty() and @saved_by(Span { start, end }) < fit.saved { continue }
     while @saved_by(Span { start: start + 1, end }) >= fit.saved { start += 1 }
-    part = Clip { ..fit.clip, start, end }
-    if part.span().seconds() < shortest.span().seconds() and @can_leave(gap, part) {
+    parts.push(Span { start, end })
+  }
+
+  parts
+}
+
+// The shortest part that stays clear of the Sun, and the earliest of those. An earlier end starts
+// the next turn sooner, and slows a gentle one. Either can bring new Sun.
+fn Search.shortest_clear(self, gap: Gap, fit: Fit, parts: [Span]) -> Span {
+  aimed = @flight.world.aim(fit.clip, fit.clip.start)
+  var shortest = fit.clip.span()
+  for part in parts {
+    if part.seconds() < shortest.seconds() and @margin_leaving(gap, aimed, part.end) >= 0.0 {
       shortest = part
     }
   }
 
-  [shortest, Clip { ..fit.clip, start }]
+  shortest
 }
 
-// An earlier end starts the next turn sooner, and slows a gentle one. Either can bring new Sun.
-fn Search.can_leave(self, gap: Gap, part: Clip) -> Bool {
-  next = gap.next else return true
-  aimed = @flight.world.aim(part, part.end)
-  way_on = Route(@flight.world, aimed, next, next.start)
-  @route_margin(aimed, way_on, Span { ..gap.span, start: part.end }, next) >= 0.0
+// The margin of the turn to the next clip. With no clip to follow, there's no turn to meet the Sun.
+fn Search.margin_leaving(self, gap: Gap, from: Attitude, start: Size) -> F64 {
+  next = gap.next else return 180.0
+  @turn_margin(Turn(@flight.world, from, start, next))
+}
+
+fn Search.turn_margin(self, turn: Turn) -> F64 {
+  (first, last) = turn.sweeps(@flight.world)
+  min(@margin(first), @margin(last))
+}
+
+// How far a sweep stays outside the keep-out, in the seconds that had no Sun. It never relies on
+// the Moon's shadow.
+fn Search.margin(self, sweep: Sweep) -> F64 {
+  world = @flight.world
+  var closest = 180.0
+  for part in spans.within(@sunless, sweep.span) {
+    closest =
+      min(closest, world.closest_to_sun(sweep.attitude(part.start), sweep.attitude(part.end)))
+  }
+
+  closest - F64(world.mission.keep_out)
 }
 
 // How much of the shortfall is saved by pointing at Earth for a span that's now free. The room that
@@ -171,8 +190,8 @@ fn Search.saved_by(self, span: Span) -> Int {
   recorder = @review.recorder
   sending = spans.within(@in_view, span).sum(pass => @seconds_gained(pass))
   var room = min(sending * recorder.mission.downlink_rate, recorder.tallies[span.start].aboard)
-  for step in @flight.steps {
-    if step.span.start < span.start { continue }
+  first_later = @flight.steps.partition_point(step => step.span.start < span.start)
+  for step in @flight.steps[first_later..] {
     tally = recorder.during(step.span)
     filled = min(room, tally.lost)
     if step.activity is :point(clip) and @shortfall == :lost(clip.id) { return filled }

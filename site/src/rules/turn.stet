@@ -35,15 +35,16 @@ pub fn Turn.new(world: World, from: Attitude, start: Size, clip: Clip) -> Turn {
   claim result.is_timed_in(world)
 
   // This ends, since no route is longer than two half turns.
-  var arrival: Int = clip.start
-  while not can_arrive(world, from, start, clip, arrival) { arrival += 1 }
-  Turn {
-    from,
-    start,
-    clip,
-    route: Route(world, from, clip, arrival),
-    missing: arrival - clip.start,
+  var arrival: Int = clip.start, route = Route(world, from, clip, clip.start)
+  while route.seconds() > arrival - start {
+    invariant identical(route, Route(world, from, clip, arrival))
+    invariant every tried in clip.start..arrival { not can_arrive(world, from, start, clip, tried) }
+
+    arrival += 1
+    route = Route(world, from, clip, arrival)
   }
+
+  Turn { from, start, clip, route, missing: arrival - clip.start }
 }
 
 pub fn can_arrive(world: World, from: Attitude, start: Int, clip: Clip, arrival: Int) -> Bool {
@@ -67,6 +68,36 @@ pub fn Turn.seconds(self) -> Int {
 
 pub fn Turn.seconds_to_detour(self) -> Int {
   if @is_spread() { @route.first_share(@gap()) } else { @route.first.seconds }
+}
+
+// A leg as it's flown. It begins with its span and goes at `rate` degrees a second, and the craft
+// holds its goal for any time that's left.
+pub data Sweep { from: Attitude, goal: Attitude, span: Span, rate: F64 }
+
+pub fn Sweep.attitude(self, second: Int) -> Attitude {
+  @from.toward(@goal, @rate * F64(second - @span.start))
+}
+
+// Where the craft is from one clip to the next, for a turn that has no missing seconds.
+pub fn Turn.sweeps(self, world: World) -> (Sweep, Sweep) {
+  require @missing == 0
+
+  corner = @start + @seconds_to_detour()
+  (
+    @sweep(world, @from, @route.first, Span { start: @start, end: corner }),
+    @sweep(world, @route.first.goal, @route.last, Span { start: corner, end: @clip.start }),
+  )
+}
+
+// A spread leg fills its span. Even with no seconds to spare, that makes it a little slower.
+fn Turn.sweep(self, world: World, from: Attitude, leg: Leg, span: Span) -> Sweep {
+  rate = if @is_spread() and leg.angle > 0 {
+    pace.to_degrees(leg.angle) / F64(span.seconds())
+  } else {
+    world.limit()
+  }
+
+  Sweep { from, goal: leg.goal, span, rate }
 }
 
 // The seconds that are flown. A turn that outlasts its clip is given up when that ends.

@@ -1,10 +1,11 @@
 import ./clip { Clip }
+import ./findings { Finding }
 import ./flight { Flight }
 import ./openings
 import ./placing
 import ./plan { Plan }
 import ./recorder { Shortfall }
-import ./review { Finding, Review }
+import ./review { Review }
 import ./spans { Span }
 import ./turn { Turn }
 import ./world { World }

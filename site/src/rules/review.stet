@@ -1,31 +1,11 @@
-import ./attitude { degrees_between, rounding }
-import ./clip { Clip }
 import ./contact
-import ./flight { Activity, Flight, Step, missing_in, start_of }
-import ./moon { Crater }
-import ./recorder { Batch, Recorder }
+import ./findings { Fault, Finding, has_fault, is_found_if_timed, seconds_in, shows_missing }
+import ./flight { Flight, Step, missing_in, start_of }
+import ./imaging { check_crater, images_in, lags_in }
+import ./recorder { Recorder }
+import ./shortfalls { picture_findings, reports_pictures }
 import ./spans { Span }
 import ./sunlight
-import ./turn { Turn }
-import ./world { World }
-
-// A serious fault means that the plan can't be flown as it's drawn. The others only waste time or
-// pictures.
-pub table Fault | label: Str              | is_serious: Bool {
-  glare         | "Sun in the camera"     | true
-  short_gap     | "Gap too short"         | true
-  lagging       | "Too fast to track"     | true
-  blackout      | "Earth behind the Moon" | false
-  below_horizon | "Below the horizon"     | false
-  too_low       | "Too low in the sky"    | false
-  dark          | "Crater in darkness"    | false
-  overflow      | "Pictures lost"         | false
-  left_aboard   | "Left aboard"           | false
-}
-
-// A fault that begins at `start`, in one step. It takes up some seconds of that step, or else keeps
-// some Mbit of pictures from getting home. What's left aboard is found in the flight's last second.
-pub data Finding { fault: Fault, start: Size, seconds: Int = 0, mbit: Int = 0, step: Step }
 
 // All that the checks say about a flight.
 pub data Review {
@@ -149,102 +129,6 @@ pub fn Review.new(flight: Flight) -> Review {
   review
 }
 
-// Each clip's loss is listed with its amount, and so is all that's left aboard.
-spec fn reports_pictures(findings: [Finding], recorder: Recorder) -> Bool {
-  aboard = recorder.tallies[recorder.tallies.size - 1].aboard
-  (every batch in recorder.batches { reports_loss(findings, batch) })
-    and (aboard == 0
-      or any finding in findings { finding.fault is :left_aboard and finding.mbit == aboard })
-}
-
-spec fn reports_loss(findings: [Finding], batch: Batch) -> Bool {
-  batch.tally.lost == 0 or any finding in findings {
-    finding.fault is :overflow
-      and finding.mbit == batch.tally.lost
-      and batch.first_loss == finding.start
-  }
-}
-
-fn picture_findings(flight: Flight, recorder: Recorder) -> List<Finding> {
-  claim every finding in result {
-    finding.fault is :overflow | :left_aboard and finding.mbit > 0
-  }
-
-  claim reports_pictures(result, recorder)
-
-  var findings = List<Finding>()
-  for place, batch in recorder.batches {
-    invariant every done in recorder.batches[..place] { reports_loss(findings, done) }
-
-    start = batch.first_loss else continue
-    findings.push(Finding {
-      fault: :overflow,
-      start,
-      mbit: batch.tally.lost,
-      step: flight.step_at(start),
-    })
-  }
-
-  (mbit, start) = (recorder.total().aboard, flight.seconds() - 1)
-  if mbit > 0 {
-    findings.push(Finding { fault: :left_aboard, start, mbit, step: flight.step_at(start) })
-  }
-
-  findings
-}
-
-proof fn is_found_if_timed(findings: [Finding], fault: Fault) {
-  require every finding in findings { finding.seconds > 0 }
-  claim seconds_in(findings, fault) >= 0
-  claim has_fault(findings, fault) == (seconds_in(findings, fault) > 0)
-}
-
-pub spec fn seconds_in(findings: [Finding], fault: Fault) -> Int {
-  findings.sum(finding => if finding.fault == fault { finding.seconds } else { 0 })
-}
-
-spec fn shows_missing(finding: Finding, turn: Turn) -> Bool {
-  finding.fault is :short_gap
-    and finding.seconds == turn.missing
-    and finding.seconds > 0
-    and finding.start == turn.clip.start
-    and identical(finding.step.activity, Activity.turn(turn))
-}
-
-spec fn has_fault(findings: [Finding], fault: Fault) -> Bool {
-  any finding in findings { finding.fault == fault }
-}
-
-// Whether a step is off the attitude that its crater asks for, as any of its seconds begins or
-// ends.
-spec fn lags_in(flight: Flight, step: Step) -> Bool {
-  step.activity is :point(clip)
-    and clip.target is :crater(_)
-    and any second in step.span.start..step.span.end { lags_during(flight, clip, second) }
-}
-
-spec fn images_in(flight: Flight, step: Step, second: Int) -> Bool {
-  step.span.start <= second < step.span.end
-    and step.activity is :point(clip)
-    and clip.target is :crater(crater)
-    and is_pictured(flight, clip, crater, second)
-}
-
-spec fn is_pictured(flight: Flight, clip: Clip, crater: Crater, second: Int) -> Bool {
-  flight.world.elevation_in(crater, second) > F64(flight.world.mission.least_elevation)
-    and flight.world.is_sunlit(crater)
-    and not lags_during(flight, clip, second)
-}
-
-spec fn lags_during(flight: Flight, clip: Clip, second: Int) -> Bool {
-  is_off_target(flight, clip, second) or is_off_target(flight, clip, second + 1)
-}
-
-spec fn is_off_target(flight: Flight, clip: Clip, second: Int) -> Bool {
-  0 <= second < flight.track.attitudes.size
-    and degrees_between(flight.track.attitudes[second], flight.world.aim(clip, second)) > 1e-6
-}
-
 pub fn Review.has_serious_fault(self) -> Bool {
   claim result
     == (has_fault(@findings, :glare)
@@ -263,23 +147,6 @@ pub fn Review.seconds_of(self, fault: Fault) -> Int {
 // The findings of the step that has this span.
 pub fn Review.findings_in(self, span: Span) -> List<Finding> {
   @findings.filter(finding => finding.step.span == span and finding.fault is not :left_aboard)
-}
-
-pub fn Fault.summary(self, seconds: Int) -> Text {
-  "{@label} {if self is :short_gap { "by" } else { "for" }} {seconds} s"
-}
-
-pub fn Finding.summary(self) -> Text {
-  if @mbit > 0 { "{@fault.label}: {@mbit.with_commas()} Mbit" } else { @fault.summary(@seconds) }
-}
-
-// A short gap is found in a turn, but it's the clip that loses the time.
-pub fn Finding.concerns(self, clip: Clip) -> Bool {
-  match @step.activity {
-    :hold => false
-    :turn(turn) => @fault is :short_gap and turn.clip.id == clip.id
-    :point(pointed) => @fault is not :left_aboard and pointed.id == clip.id
-  }
 }
 
 fn Review.check(edit self, flight: Flight, step: Step) {
@@ -316,7 +183,7 @@ fn Review.check(edit self, flight: Flight, step: Step) {
     :turn(turn) => @report(:short_gap, [turn.overrun()], step)
     :point(clip) => match clip.target {
       :earth => @report(:blackout, spans.within(@blackouts, step.span), step)
-      :crater(crater) => @check_imaging(flight, step, clip, crater)
+      :crater(crater) => @findings.append(check_crater(flight, step, clip, crater, edit @imaging))
     }
   }
 }
@@ -331,76 +198,4 @@ fn Review.report(edit self, fault: Fault, faulty: [Span], step: Step) {
   if seconds > 0 {
     @findings.push(Finding { fault, start: faulty[0].start, seconds, step })
   }
-}
-
-fn Review.check_imaging(edit self, flight: Flight, step: Step, clip: Clip, crater: Crater) {
-  proved require spans.are_runs(@imaging, step.span.start), step.span.start < step.span.end
-  claim spans.are_runs(@imaging, step.span.end)
-  claim every second: Int {
-    spans.covers(@imaging, second)
-      == (spans.covers(old @imaging, second)
-        or (step.span.has(second) and is_pictured(flight, clip, crater, second)))
-  }
-
-  claim adds_to(@findings, old @findings)
-  claim seconds_in(@findings, :glare) == seconds_in(old @findings, :glare)
-  claim seconds_in(@findings, :short_gap) == seconds_in(old @findings, :short_gap)
-  claim every finding in @findings[old @findings.size..] {
-    finding.fault is :below_horizon | :too_low | :lagging | :dark and finding.seconds > 0
-  }
-
-  claim has_fault(@findings, :lagging)
-    == (has_fault(old @findings, :lagging)
-      or any second in step.span.start..step.span.end { lags_during(flight, clip, second) })
-
-  var spoiled = Map<Fault, Finding>()
-  for second in step.span.start..step.span.end {
-    invariant every fault, finding in spoiled {
-      finding.fault == fault
-        and fault is :below_horizon | :too_low | :lagging | :dark
-        and finding.seconds > 0
-    }
-
-    invariant spoiled.has(:lagging)
-      == any done in step.span.start..second { lags_during(flight, clip, done) }
-
-    invariant spans.are_runs(@imaging, second)
-    invariant every done: Int {
-      spans.covers(@imaging, done)
-        == (spans.covers(old @imaging, done)
-          or (step.span.start <= done < second and is_pictured(flight, clip, crater, done)))
-    }
-
-    // A clip that the craft can't follow is a serious fault, whether or not there's anything to
-    // see.
-    is_lagging = is_behind(flight, clip, second) or is_behind(flight, clip, second + 1)
-    if is_lagging { add_second(edit spoiled, :lagging, second, step) }
-    if what_hides(flight.world, crater, second) is some(fault) {
-      add_second(edit spoiled, fault, second, step)
-    } else if not is_lagging {
-      spans.add_second(edit @imaging, second)
-    }
-  }
-
-  @findings.append(spoiled.values())
-}
-
-fn add_second(edit spoiled: Map<Fault, Finding>, fault: Fault, second: Size, step: Step) {
-  spoiled.get_or_insert(fault, Finding { fault, start: second, step }).seconds += 1
-}
-
-fn is_behind(flight: Flight, clip: Clip, second: Int) -> Bool {
-  claim result == is_off_target(flight, clip, second)
-
-  flight.attitude(second).degrees_to(flight.world.aim(clip, second)) > rounding
-}
-
-fn what_hides(world: World, crater: Crater, second: Int) -> Fault? {
-  claim result is none | some(:below_horizon | :too_low | :dark)
-
-  if not world.can_see(crater, second) {
-    return if world.elevation_in(crater, second) > 0.0 { :too_low } else { :below_horizon }
-  }
-
-  if world.is_sunlit(crater) { none } else { :dark }
 }

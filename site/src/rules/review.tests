@@ -1,5 +1,7 @@
+import ./clip { Clip }
 import ./helpers { Sketch, downlink, imaging, plain, plan_of, rolled, sketched }
 import ./mission { Mission }
+import ./moon { Crater }
 import ./reference { is_crater_in_view }
 
 fn review_of(clips: [Clip], mission: Mission = plain) -> Review {

@@ -3,9 +3,10 @@ import csv
 import fields
 import ./attitude { Attitude }
 import ./contact
+import ./findings { Fault }
 import ./flight { Flight, start_of }
 import ./recorder { Tally }
-import ./review { Fault, Review }
+import ./review { Review }
 import ./spans { Span }
 import ./sunlight
 

@@ -1,6 +1,6 @@
 import ../rules/clip { Clip }
+import ../rules/findings { Finding }
 import ../rules/flight { Step }
-import ../rules/review { Finding }
 import ../rules/spans { Span }
 import ../rules/turn { Turn }
 import ./planner

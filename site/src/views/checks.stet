@@ -3,10 +3,10 @@ import widgets/toasts
 import ../rules/clip { Clip }
 import ../rules/clock
 import ../rules/detours
+import ../rules/findings { Finding }
 import ../rules/recorder { Shortfall }
 import ../rules/relief
 import ../rules/remedies { remedy_for }
-import ../rules/review { Finding }
 import ../rules/spans { Span }
 import ../rules/sunlight
 import ../rules/turn { Turn }

@@ -17,9 +17,10 @@ pub table Fault | label: Str              | is_serious: Bool {
   left_aboard   | "Left aboard"           | false
 }
 
-// A fault that begins at `start`, in one step. It takes up some seconds of that step, or else keeps
-// some Mbit of pictures from getting home. What's left aboard is found in the flight's last second.
-pub data Finding { fault: Fault, start: Size, seconds: Int = 0, mbit: Int = 0, step: Step }
+// A fault that begins at `start`. It takes up some seconds of a step, or else keeps some Mbit of
+// pictures from getting home. One that's about the whole flight has no step, and is found in the
+// last second.
+pub data Finding { fault: Fault, start: Size, seconds: Int = 0, mbit: Int = 0, step: Step? }
 
 pub fn Fault.summary(self, seconds: Int) -> Text {
   "{@label} {if self is :short_gap { "by" } else { "for" }} {seconds} s"
@@ -31,10 +32,11 @@ pub fn Finding.summary(self) -> Text {
 
 // A short gap is found in a turn, but it's the clip that loses the time.
 pub fn Finding.concerns(self, clip: Clip) -> Bool {
-  match @step.activity {
+  step = @step else return false
+  match step.activity {
     :hold => false
     :turn(turn) => @fault is :short_gap and turn.clip.id == clip.id
-    :point(pointed) => @fault is not :left_aboard and pointed.id == clip.id
+    :point(pointed) => pointed.id == clip.id
   }
 }
 
@@ -47,7 +49,8 @@ pub spec fn shows_missing(finding: Finding, turn: Turn) -> Bool {
     and finding.seconds == turn.missing
     and finding.seconds > 0
     and finding.start == turn.clip.start
-    and identical(finding.step.activity, Activity.turn(turn))
+    and finding.step is some(step)
+    and identical(step.activity, Activity.turn(turn))
 }
 
 pub spec fn has_fault(findings: [Finding], fault: Fault) -> Bool {

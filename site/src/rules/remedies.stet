@@ -20,19 +20,20 @@ pub type Remedy =
   | advice(Text)
 
 pub fn remedy_for(plan: Plan, review: Review, finding: Finding) -> Remedy {
-  match (finding.fault, finding.step.activity) {
+  // Only what's left aboard has no step.
+  step = finding.step else return :downlink(:left_aboard)
+  match (finding.fault, step.activity) {
     (:glare, :turn(turn)) => :detour(turn)
     (:glare, :point(clip)) => out_of_the_sun(World(plan.mission), clip)
     (:glare, :hold) =>
       :advice("This holds the attitude of the clip beside it, so change that clip.")
     (:short_gap, :turn(turn)) => later(plan, turn)
     (:blackout | :below_horizon | :too_low, :point(clip)) =>
-      trimmed(World(plan.mission), review, clip, finding.step.span)
+      trimmed(World(plan.mission), review, clip, step.span)
     (:lagging, _) =>
       :advice("Fly higher, raise the rate limit, or image before the craft is overhead.")
     (:dark, _) => :advice("Choose a sunlit crater, or move the Sun in the Mission tab.")
     (:overflow, :point(clip)) => :downlink(:lost(clip.id))
-    (:left_aboard, _) => :downlink(:left_aboard)
     else => panic("a review finds this fault only in another kind of step")
   }
 }

@@ -146,7 +146,7 @@ pub fn Review.seconds_of(self, fault: Fault) -> Int {
 
 // The findings of the step that has this span.
 pub fn Review.findings_in(self, span: Span) -> List<Finding> {
-  @findings.filter(finding => finding.step.span == span and finding.fault is not :left_aboard)
+  @findings.filter(finding => finding.step?.span == span)
 }
 
 fn Review.check(edit self, flight: Flight, step: Step) {

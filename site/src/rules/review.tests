@@ -155,9 +155,10 @@ test "what's left aboard isn't blamed on the clip or the turn that ends the flig
   // The last turn takes 120 s, so the second of these clips is missed altogether.
   last = rolled(3, each(6900, 7010), 7067, -120)
   before = rolled(2, 6000, last.start - 10, 0)
-  review =
-    review_of([imaging(1, :peary, 1500, 2000), before, last], Mission { ..plain, downlink_rate: 1 })
+  clips = [imaging(1, :peary, 1500, 2000), before, last]
+  flight = Flight(plan_of(clips, Mission { ..plain, downlink_rate: 1 }))
+  review = Review(flight)
   left = review.findings.last() else panic("pictures are left aboard")
-  expect left.fault is :left_aboard and not left.concerns(last)
-  expect not review.findings_in(left.step.span).any(it => it.fault is :left_aboard)
+  expect left.fault is :left_aboard and left.step is none and not left.concerns(last)
+  expect not review.findings_in(flight.step_at(left.start).span).any(it => it.fault is :left_aboard)
 }

@@ -25,7 +25,7 @@ pub fn picture_findings(flight: Flight, recorder: Recorder) -> List<Finding> {
 
   (mbit, start) = (recorder.total().aboard, flight.seconds() - 1)
   if mbit > 0 {
-    findings.push(Finding { fault: :left_aboard, start, mbit, step: flight.step_at(start) })
+    findings.push(Finding { fault: :left_aboard, start, mbit, step: none })
   }
 
   findings

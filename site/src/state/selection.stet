@@ -45,7 +45,7 @@ pub fn select_turn(turn: Turn) {
 
 // A fault's first second may only end badly, so this goes to the end of that second.
 pub fn select_finding(finding: Finding) {
-  if finding.fault is not :left_aboard { select_step(finding.step) }
+  if finding.step is some(step) { select_step(step) }
   playback.seek(finding.start + 1)
 }
 

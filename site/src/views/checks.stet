@@ -68,8 +68,8 @@ pub view Findings(findings: [Finding]) {
 }
 
 fn place_of(finding: Finding) -> Text {
-  if finding.fault is :left_aboard { return "At the end, {clock.show(finding.step.span.end)}" }
-  "{finding.step.title()}, at {clock.show(finding.start)}"
+  step = finding.step else return "At the end, {clock.show(planner.flight.seconds())}"
+  "{step.title()}, at {clock.show(finding.start)}"
 }
 
 fn make_trim(cut: Clip) {

@@ -44,6 +44,21 @@ pub spec fn seconds_in(findings: [Finding], fault: Fault) -> Int {
   findings.sum(finding => if finding.fault == fault { finding.seconds } else { 0 })
 }
 
+// Each short gap is listed with its own missing seconds, no other gap is, and they add up.
+pub spec fn reports_short_gaps(findings: [Finding], turns: [Turn]) -> Bool {
+  has_each = every turn in turns {
+    turn.missing == 0 or any finding in findings { shows_missing(finding, turn) }
+  }
+
+  has_no_other = every finding in findings {
+    if finding.fault is :short_gap {
+      any turn in turns { shows_missing(finding, turn) }
+    }
+  }
+
+  has_each and has_no_other and seconds_in(findings, :short_gap) == turns.sum(turn => turn.missing)
+}
+
 pub spec fn shows_missing(finding: Finding, turn: Turn) -> Bool {
   finding.fault is :short_gap
     and finding.seconds == turn.missing

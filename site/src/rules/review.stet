@@ -1,5 +1,7 @@
 import ./contact
-import ./findings { Fault, Finding, has_fault, is_found_if_timed, seconds_in, shows_missing }
+import ./findings {
+  Fault, Finding, has_fault, is_found_if_timed, reports_short_gaps, seconds_in, shows_missing,
+}
 import ./flight { Flight, Step, missing_in, start_of }
 import ./imaging { check_crater, images_in, lags_in }
 import ./recorder { Recorder }
@@ -20,70 +22,22 @@ pub data Review {
 
 pub fn Review.new(flight: Flight) -> Review {
   // The rules are stated again here, since these spans are what the page shows and exports.
-  claim every second in 0..flight.seconds() {
-    spans.covers(result.glare, second) == sunlight.is_exposed(flight, second)
-  }
+  claim is_glare_of(flight, result.glare)
+  claim is_contact_of(flight, result.contacts, result.blackouts)
+  claim is_imaging_of(flight, result.imaging)
+  claim result.has_recorded(flight)
 
-  claim every span in result.contacts {
-    every second in span.start..=span.end { not flight.world.is_earth_hidden(second) }
-  }
-
-  claim every second in 0..flight.seconds() {
-    spans.covers(result.blackouts, second) == flight.world.loses_earth_in(second)
-  }
-
-  // A second is contact just when a downlink has arrived, and Earth is in view for all of it.
-  claim every second in 0..flight.seconds() {
-    spans.covers(result.contacts, second)
-      == (contact.is_aimed_at_earth(flight, second) and not flight.world.loses_earth_in(second))
-  }
-
-  // There's no contact in a turn, or in the seconds that it takes from its clip.
-  claim every turn in flight.turns {
-    every second in turn.start..min(turn.start + turn.seconds(), turn.clip.end) {
-      not spans.covers(result.contacts, second)
-    }
-  }
-
-  // These spans are in order and on the timeline, so the page's totals count each second once.
-  claim spans.are_runs(result.glare, flight.seconds())
-  claim spans.are_runs(result.contacts, flight.seconds())
-
-  // The findings add up to all the seconds of Sun, and to all of the turns' missing seconds.
+  // The findings have all the seconds of Sun, each short gap, and all that doesn't get home.
   claim seconds_in(result.findings, :glare)
     == spans.count_covered(result.glare, 0, flight.seconds())
-  claim seconds_in(result.findings, :short_gap) == flight.turns.sum(turn => turn.missing)
-
-  // Each short gap is listed with its own missing seconds, and no other gap is.
-  claim every turn in flight.turns {
-    turn.missing == 0 or any finding in result.findings { shows_missing(finding, turn) }
-  }
-
-  claim every finding in result.findings {
-    if finding.fault is :short_gap {
-      any turn in flight.turns { shows_missing(finding, turn) }
-    }
-  }
+  claim reports_short_gaps(result.findings, flight.turns)
+  claim reports_pictures(result.findings, result.recorder)
 
   // Export warns just when there's Sun in the camera, a short gap or a crater that's too fast.
   claim result.has_serious_fault()
     == (not result.glare.is_empty()
       or flight.turns.any(turn => turn.missing > 0)
       or any step in flight.steps { lags_in(flight, step) })
-
-  // The recorder goes through every second, by the mission's settings and these very spans.
-  claim result.recorder.mission == flight.world.mission
-  claim result.recorder.seconds() == flight.seconds()
-  claim result.recorder.has_followed(result.imaging, result.contacts)
-  claim reports_pictures(result.findings, result.recorder)
-
-  // A second is imaging just when its crater is tracked, sunlit and high enough for all of it.
-  claim every second: Int {
-    spans.covers(result.imaging, second)
-      == any step in flight.steps { images_in(flight, step, second) }
-  }
-
-  claim spans.are_runs(result.imaging, flight.seconds())
 
   var review = Review {
     glare: sunlight.glare(flight),
@@ -127,6 +81,49 @@ pub fn Review.new(flight: Flight) -> Review {
   review.recorder.run(flight.steps, review.imaging, review.contacts)
   review.findings.append(picture_findings(flight, review.recorder))
   review
+}
+
+// Here and below, the spans are runs on the timeline, so the page's totals count each second once.
+spec fn is_glare_of(flight: Flight, glare: [Span]) -> Bool {
+  spans.are_runs(glare, flight.seconds()) and every second in 0..flight.seconds() {
+    spans.covers(glare, second) == sunlight.is_exposed(flight, second)
+  }
+}
+
+spec fn is_contact_of(flight: Flight, contacts: [Span], blackouts: [Span]) -> Bool {
+  // A second is contact just when a downlink has arrived, and Earth is in view for all of it.
+  is_exact = every second in 0..flight.seconds() {
+    spans.covers(blackouts, second) == flight.world.loses_earth_in(second)
+      and spans.covers(contacts, second)
+        == (contact.is_aimed_at_earth(flight, second) and not flight.world.loses_earth_in(second))
+  }
+
+  is_never_hidden = every span in contacts {
+    every second in span.start..=span.end { not flight.world.is_earth_hidden(second) }
+  }
+
+  // There's no contact in a turn, or in the seconds that it takes from its clip.
+  is_never_in_a_turn = every turn in flight.turns {
+    every second in turn.start..min(turn.start + turn.seconds(), turn.clip.end) {
+      not spans.covers(contacts, second)
+    }
+  }
+
+  spans.are_runs(contacts, flight.seconds()) and is_exact and is_never_hidden and is_never_in_a_turn
+}
+
+// A second is imaging just when its crater is tracked, sunlit and high enough for all of it.
+spec fn is_imaging_of(flight: Flight, pictured: [Span]) -> Bool {
+  spans.are_runs(pictured, flight.seconds()) and every second: Int {
+    spans.covers(pictured, second) == any step in flight.steps { images_in(flight, step, second) }
+  }
+}
+
+// The recorder goes through every second, by the mission's settings and the review's own spans.
+spec fn Review.has_recorded(self, flight: Flight) -> Bool {
+  @recorder.mission == flight.world.mission
+    and @recorder.seconds() == flight.seconds()
+    and @recorder.has_followed(@imaging, @contacts)
 }
 
 pub fn Review.has_serious_fault(self) -> Bool {

@@ -1,3 +1,4 @@
+// The buttons Add a detour and Find a safe detour.
 import ./attitude { Attitude }
 import ./clip { Clip, Detour }
 import ./flight { fly_flat_out }

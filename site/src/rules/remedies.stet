@@ -1,12 +1,13 @@
+// Chooses the button or the advice for each finding. Roll away from the Sun and Start … s later are
+// here. The other buttons are in trims.stet, detours.stet and extra_downlink.stet.
 import ./clip { Clip }
 import ./findings { Finding }
-import ./flight { Flight }
-import ./openings
 import ./placing
 import ./plan { Plan }
 import ./recorder { Shortfall }
 import ./review { Review }
 import ./spans { Span }
+import ./trims
 import ./turn { Turn }
 import ./world { World }
 
@@ -29,7 +30,7 @@ pub fn remedy_for(plan: Plan, review: Review, finding: Finding) -> Remedy {
       :advice("This holds the attitude of the clip beside it, so change that clip.")
     (:short_gap, :turn(turn)) => later(plan, turn)
     (:blackout | :below_horizon | :too_low, :point(clip)) =>
-      trimmed(World(plan.mission), review, clip, step.span)
+      trim(World(plan.mission), review, clip, step.span)
     (:lagging, _) =>
       :advice("Fly higher, raise the rate limit, or image before the craft is overhead.")
     (:dark, _) => :advice("Choose a sunlit crater, or move the Sun in the Mission tab.")
@@ -53,18 +54,9 @@ fn later(plan: Plan, turn: Turn) -> Remedy {
   :change("Start {turn.missing} s later", clip)
 }
 
-// Cuts a clip's ends, down to its first and last passes that have contact or imaging. If none has,
-// as when a crater is dark, it keeps those that aren't taken up by a late turn.
-fn trimmed(world: World, review: Review, clip: Clip, pointing: Span) -> Remedy {
-  passes = spans.within(openings.in_view(world, clip.target, clip.end), clip.span())
-  working = if clip.target is :earth { review.contacts } else { review.imaging }
-  useful = passes.filter(pass => not spans.within(working, pass).is_empty())
-  kept = if useful.is_empty() { passes.filter(pass => pass.end > pointing.start) } else { useful }
-  if kept.is_empty() {
-    return :advice("Select the clip to see when its target is in view, and drag it there.")
-  }
-
-  cut = Clip { ..clip, start: kept[0].start, end: kept[kept.size - 1].end }
+fn trim(world: World, review: Review, clip: Clip, pointing: Span) -> Remedy {
+  cut = trims.suggest(world, review, clip, pointing)
+    else return :advice("Select the clip to see when its target is in view, and drag it there.")
   if cut == clip {
     return :advice(
       "This clip spans more than one pass, and a trim can't cut the time between them."
@@ -72,26 +64,4 @@ fn trimmed(world: World, review: Review, clip: Clip, pointing: Span) -> Remedy {
   }
 
   :trim(cut)
-}
-
-// A trim moves the turns beside its clip, which can make the craft later for that clip or another.
-// Returns none if that would cost any contact or imaging.
-pub fn with_trim(plan: Plan, cut: Clip) -> Plan? {
-  claim result is none or result == plan.with_clip(cut)
-  claim if result is some(changed) {
-    if Flight(plan) returns flight and Flight(changed) returns mended {
-      if Review(flight) returns before and Review(mended) returns after {
-        every second: Int {
-          (spans.covers(after.imaging, second) or not spans.covers(before.imaging, second))
-            and (spans.covers(after.contacts, second) or not spans.covers(before.contacts, second))
-        }
-      }
-    }
-  }
-
-  changed = try plan.with_clip(cut)
-  (before, after) = (Review(Flight(plan)), Review(Flight(changed)))
-  if not spans.includes(after.imaging, before.imaging) { return none }
-  if not spans.includes(after.contacts, before.contacts) { return none }
-  changed
 }

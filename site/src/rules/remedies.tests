@@ -1,3 +1,4 @@
+import ./flight { Flight }
 import ./helpers { Sketch, downlink, imaging, plain, plan_of, rolled, sketched }
 import ./mission { Mission }
 
@@ -77,7 +78,7 @@ test "a trim is offered just when there's contact to keep and an end to cut, and
     expect is_about_passes(remedy) == (contacts.size == 2)
     expect (remedy is :trim(_)) == (contacts.size == 1)
     if remedy is :trim(cut) {
-      mended = with_trim(plan, cut) else panic("no turn gets any later")
+      mended = trims.apply(plan, cut) else panic("no turn gets any later")
       expect contacts_from(mended, start) == contacts
     }
   }
@@ -117,7 +118,7 @@ test "no trim costs a second of contact or imaging" (
       expect spans.within(working, cut.span()) == spans.within(working, whole.span())
     }
 
-    after = Review(Flight(with_trim(plan, cut) else continue))
+    after = Review(Flight(trims.apply(plan, cut) else continue))
     for it in 0..after.recorder.seconds() {
       expect spans.covers(after.contacts, it) >= spans.covers(before.contacts, it)
       expect spans.covers(after.imaging, it) >= spans.covers(before.imaging, it)

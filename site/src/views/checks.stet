@@ -3,12 +3,13 @@ import widgets/toasts
 import ../rules/clip { Clip }
 import ../rules/clock
 import ../rules/detours
+import ../rules/extra_downlink
 import ../rules/findings { Finding }
 import ../rules/recorder { Shortfall }
-import ../rules/relief
 import ../rules/remedies { remedy_for }
 import ../rules/spans { Span }
 import ../rules/sunlight
+import ../rules/trims
 import ../rules/turn { Turn }
 import ../state/planner
 import ../state/selection
@@ -73,7 +74,7 @@ fn place_of(finding: Finding) -> Text {
 }
 
 fn make_trim(cut: Clip) {
-  changed = remedies.with_trim(planner.settled, cut) else {
+  changed = trims.apply(planner.settled, cut) else {
     why = "That trim would move a turn and cost contact or imaging, so nothing was changed."
     return toasts.show(why, kind: :warning)
   }
@@ -99,7 +100,7 @@ fn add_detour(turn: Turn) {
 }
 
 fn add_downlink(shortfall: Shortfall) {
-  clip = relief.suggest(planner.settled, shortfall) else {
+  clip = extra_downlink.suggest(planner.settled, shortfall) else {
     why = "No downlink was found that would lessen that, so nothing was changed."
     return toasts.show(why, kind: :warning)
   }

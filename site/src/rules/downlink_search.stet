@@ -1,5 +1,5 @@
-// The search behind relief.stet. It only estimates, since flying a plan for each gap and roll would
-// take minutes.
+// The search behind extra_downlink.stet. It only estimates, since flying a plan for each gap and
+// roll would take minutes.
 import ./attitude { Attitude }
 import ./clip { Clip }
 import ./detours
@@ -39,7 +39,7 @@ data Rank is Ordered { mbit_left: Int, seconds: Int, waits: Bool }
 const detour_roll_step = 10
 
 // Downlinks that should lessen a shortfall, best first.
-pub fn downlinks(plan: Plan, flight: Flight, review: Review, shortfall: Shortfall) -> List<Clip> {
+pub fn candidates(plan: Plan, flight: Flight, review: Review, shortfall: Shortfall) -> List<Clip> {
   search = Search {
     flight,
     review,

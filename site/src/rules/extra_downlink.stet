@@ -1,9 +1,10 @@
-// Finds one more downlink, to get more of the pictures home. A search proposes downlinks, and
-// nothing is suggested until the whole plan has been flown and reviewed with it.
+// The button Add a downlink, which finds one more, to get more of the pictures home. A search
+// proposes downlinks, and none is suggested until the whole plan has been flown and reviewed with
+// it.
 import ./clip { Clip }
+import ./downlink_search
 import ./flight { Flight }
 import ./plan { Plan }
-import ./proposals
 import ./recorder { Shortfall }
 import ./review { Review }
 import ./spans
@@ -32,7 +33,7 @@ pub fn suggest(plan: Plan, shortfall: Shortfall) -> Clip? {
 
   flight = Flight(plan)
   before = Review(flight)
-  for clip in proposals.downlinks(plan, flight, before, shortfall) {
+  for clip in downlink_search.candidates(plan, flight, before, shortfall) {
     if clip.target is not :earth or clip.end > plan.seconds() { continue }
     if plan.schedule.get(clip.id) is not none { continue }
     mended = Flight(plan.with_clip(clip) else continue)

@@ -1,9 +1,9 @@
-// The button Add a downlink, which finds one more, to get more of the pictures home. A search
-// proposes downlinks, and none is suggested until the whole plan has been flown and reviewed with
-// it.
+// The button Add a downlink, which gets more of the pictures home. A search proposes downlinks, and
+// none is suggested until the whole plan has been flown and reviewed with it.
 import ./clip { Clip }
 import ./downlink_search
 import ./flight { Flight }
+import ./harm
 import ./plan { Plan }
 import ./recorder { Shortfall }
 import ./review { Review }
@@ -41,8 +41,7 @@ pub fn suggest(plan: Plan, shortfall: Shortfall) -> Clip? {
     if after.recorder.mbit_of(shortfall) < before.recorder.mbit_of(shortfall)
         and misses_no_more(mended, flight)
         and spans.includes(before.glare, after.glare)
-        and spans.includes(after.imaging, before.imaging)
-        and spans.includes(after.contacts, before.contacts) {
+        and harm.keeps_contact_and_imaging(before, after) {
       return clip
     }
   }
@@ -52,10 +51,8 @@ pub fn suggest(plan: Plan, shortfall: Shortfall) -> Clip? {
 
 // No second gains Sun, or loses imaging or contact.
 spec fn does_no_harm(before: Review, after: Review) -> Bool {
-  every second: Int {
-    (spans.covers(before.glare, second) or not spans.covers(after.glare, second))
-      and (spans.covers(after.imaging, second) or not spans.covers(before.imaging, second))
-      and (spans.covers(after.contacts, second) or not spans.covers(before.contacts, second))
+  harm.loses_no_second(before, after) and every second: Int {
+    spans.covers(before.glare, second) or not spans.covers(after.glare, second)
   }
 }
 

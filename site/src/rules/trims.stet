@@ -1,6 +1,7 @@
 // The button Trim to what's in view.
 import ./clip { Clip }
 import ./flight { Flight }
+import ./harm
 import ./openings
 import ./plan { Plan }
 import ./review { Review }
@@ -25,17 +26,12 @@ pub fn apply(plan: Plan, cut: Clip) -> Plan? {
   claim if result is some(changed) {
     if Flight(plan) returns flight and Flight(changed) returns mended {
       if Review(flight) returns before and Review(mended) returns after {
-        every second: Int {
-          (spans.covers(after.imaging, second) or not spans.covers(before.imaging, second))
-            and (spans.covers(after.contacts, second) or not spans.covers(before.contacts, second))
-        }
+        harm.loses_no_second(before, after)
       }
     }
   }
 
   changed = try plan.with_clip(cut)
   (before, after) = (Review(Flight(plan)), Review(Flight(changed)))
-  if not spans.includes(after.imaging, before.imaging) { return none }
-  if not spans.includes(after.contacts, before.contacts) { return none }
-  changed
+  if harm.keeps_contact_and_imaging(before, after) { changed } else { none }
 }

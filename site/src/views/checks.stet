@@ -39,33 +39,27 @@ pub view Findings(findings: [Finding]) {
           <strong>{finding.summary()}</strong>
           <small>{place_of(finding)}</small>
         </button>
-
-        // A mended finding gives its place to the next, which a double click mustn't mend too.
         match remedy_for(planner.plan, planner.review, finding) {
-          :change(label, clip) => <button
-            class="small"
-            on.click={if event.click_count < 2 { planner.put(clip) }}
-          >
-            {label}
-          </button>
-          :trim(cut) => <button
-            class="small"
-            on.click={if event.click_count < 2 { make_trim(cut) }}
-          >
+          :change(label, clip) => <RemedyButton on.press={planner.put(clip)}>{label}</RemedyButton>
+          :trim(cut) => <RemedyButton on.press={make_trim(cut)}>
             "Trim to what's in view"
-          </button>
+          </RemedyButton>
           :detour(turn) => <DetourButton turn={turn}/>
-          :downlink(shortfall) => <button
-            class="small"
-            on.click={if event.click_count < 2 { add_downlink(shortfall) }}
-          >
+          :downlink(shortfall) => <RemedyButton on.press={add_downlink(shortfall)}>
             <Icon name={icons.satellite_dish}/>"Add a downlink"
-          </button>
+          </RemedyButton>
           :advice(advice) => <p>{advice}</p>
         }
       </li>
     }
   </ul>
+}
+
+// A mended finding gives its place to the next, which a double click mustn't mend too.
+view RemedyButton(children: view(), on.press) {
+  <button class="small" on.click={if event.click_count < 2 { on.press() }}>
+    children()
+  </button>
 }
 
 fn place_of(finding: Finding) -> Text {
@@ -83,10 +77,10 @@ fn make_trim(cut: Clip) {
 }
 
 pub view DetourButton(turn: Turn) {
-  <button class="small" on.click={if event.click_count < 2 { add_detour(turn) }}>
+  <RemedyButton on.press={add_detour(turn)}>
     <Icon name={icons.route}/>
     if turn.clip.detour is none { "Add a detour" } else { "Find a safe detour" }
-  </button>
+  </RemedyButton>
 }
 
 fn add_detour(turn: Turn) {

@@ -43,6 +43,13 @@ test "a double click mends just one finding" {
   expect tab.count(css(".findings li")) == 3
 }
 
+test "a double click mends just one of two findings that have the same button" {
+  clips = [rolled(1, 0, 100, 0), rolled(2, 200, 300, -120), rolled(3, 400, 500, 0)]
+  tab = open_plan(plan_of(clips))
+  tab.double_click(css(".findings li:first-child .small"))
+  expect saved_plan(tab).schedule.clips == [clips[0], rolled(2, 220, 320, -120), clips[2]]
+}
+
 test "a double click on the trim doesn't press the button that takes its place" {
   tab = open_tab("/")
   tab.double_click(trim)

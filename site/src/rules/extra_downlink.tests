@@ -1,13 +1,11 @@
 import ./clip { Detour }
-import ./helpers { gentle, imaging, plain, plan_of, rolled }
+import ./helpers {
+  expect_contact_and_imaging_kept, gentle, imaging, plain, plan_of, plato, review_of, rolled,
+  sample_with, tycho,
+}
 import ./mission { Bearing, Mission }
 import ./sample
 import ./spans { Span }
-
-const plato = imaging(1, :plato, 600, 2000)
-const tycho = imaging(2, :tycho, 7600, 8600)
-
-fn review_of(plan: Plan) -> Review { Review(Flight(plan)) }
 
 // Adds the suggested downlink, and holds it to each promise, second by second.
 fn mend(plan: Plan, shortfall: Shortfall) -> (Clip, Review)? {
@@ -16,10 +14,9 @@ fn mend(plan: Plan, shortfall: Shortfall) -> (Clip, Review)? {
   expect clip.target is :earth and mended.seconds() == plan.seconds()
   expect mended.schedule.clips.filter(it => it != clip) == plan.schedule.clips
   (before, after) = (review_of(plan), review_of(mended))
+  expect_contact_and_imaging_kept(before, after)
   for second in 0..plan.seconds() {
     expect spans.covers(after.glare, second) <= spans.covers(before.glare, second)
-    expect spans.covers(after.imaging, second) >= spans.covers(before.imaging, second)
-    expect spans.covers(after.contacts, second) >= spans.covers(before.contacts, second)
   }
 
   expect after.seconds_of(:short_gap) <= before.seconds_of(:short_gap)
@@ -36,7 +33,7 @@ fn mend(plan: Plan, shortfall: Shortfall) -> (Clip, Review)? {
 }
 
 test "a third orbit has room to get all of the sample home" {
-  plan = Plan { ..sample.plan(), mission: Mission { orbits: 3 } }
+  plan = sample_with(Mission { orbits: 3 })
   (clip, after) = mend(plan, :left_aboard) else panic("there's room")
   expect clip.start > 18_300 and clip.span().seconds() == 30 + 13_000 / 20
   expect after.recorder.total().sent == 49_000

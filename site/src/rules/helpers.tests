@@ -1,9 +1,12 @@
 import ./clip { Clip, Detour, Second, Target }
-import ./plan { Plan }
+import ./flight { Flight }
 import ./mission { Bearing, Mission }
 import ./moon { Crater }
+import ./plan { Plan }
+import ./review { Review }
 import ./sample
 import ./schedule { Schedule }
+import ./spans
 
 pub fn downlink(id: Int, start: Second, end: Second) -> Clip {
   Clip { id, target: :earth, start, end }
@@ -29,6 +32,12 @@ pub fn rolled(id: Int, start: Second, end: Second, roll: Bearing) -> Clip {
 
 pub fn gentle(clip: Clip) -> Clip { Clip { ..clip, is_gentle: true } }
 
+// Two of the sample's passes, for plans that have its orbit.
+pub const plato = imaging(1, :plato, 600, 2000)
+pub const tycho = imaging(2, :tycho, 7600, 8600)
+
+pub fn sample_with(mission: Mission) -> Plan { Plan { ..sample.plan(), mission } }
+
 // The sample, with a gentle turn to one of its clips.
 pub fn gentle_sample(id: Int, detour: Detour? = none) -> Plan {
   clip = sample.plan().schedule.get(id) else panic("the sample has no such clip")
@@ -52,6 +61,21 @@ pub const plain = Mission {
 
 pub fn plan_of(clips: [Clip], mission: Mission = plain) -> Plan {
   Plan { mission, schedule: schedule_of(clips) }
+}
+
+pub fn review_of(plan: Plan) -> Review { Review(Flight(plan)) }
+
+// This goes second by second, so that it shares nothing with the check in harm.stet.
+pub fn expect_contact_and_imaging_kept(before: Review, after: Review) {
+  for second in 0..max(before.recorder.seconds(), after.recorder.seconds()) {
+    expect spans.covers(after.contacts, second) >= spans.covers(before.contacts, second)
+    expect spans.covers(after.imaging, second) >= spans.covers(before.imaging, second)
+  }
+}
+
+// A high least elevation would leave most generated plans with no pass at all.
+pub fn with_low_elevation(mission: Mission) -> Mission {
+  Mission { ..mission, least_elevation: mission.least_elevation % 20 }
 }
 
 // A generated clip, whose times are counted from the one before it.

@@ -1,5 +1,5 @@
 import ./flight { Flight }
-import ./helpers { Sketch, downlink, imaging, plain, plan_of, rolled, sketched }
+import ./helpers { Sketch, downlink, imaging, plain, plan_of, rolled, sketched, with_low_elevation }
 import ./mission { Mission }
 import ./moon { Crater }
 import ./reference
@@ -78,11 +78,6 @@ fn is_workable(plan: Plan, clip: Clip) -> Bool {
     })
 }
 
-// A high least elevation would leave most generated plans with no pass at all.
-fn crowded(mission: Mission, sketches: [Sketch]) -> Plan {
-  sketched(Mission { ..mission, least_elevation: mission.least_elevation % 20 }, sketches)
-}
-
 // A clip in one of the free stretches that have some target in view, which may lack time to turn.
 fn rival(plan: Plan, pick: u16, length: u8) -> Clip? {
   var free = List<Clip>()
@@ -106,7 +101,7 @@ test "wherever a clip could be typed in, in view and with time to turn, a place 
   length: u8,
 ) {
   set_time_limit(120s)
-  plan = crowded(mission, sketches)
+  plan = sketched(with_low_elevation(mission), sketches)
   typed = rival(plan, pick, length) else return
   :found(clip) = place(plan, typed.target, now % plan.seconds()) else {
     expect not is_workable(plan, typed)

@@ -1,17 +1,12 @@
-import ./flight { Flight }
-import ./helpers { imaging, plan_of, rolled }
+import ./helpers { imaging, plan_of, plato, review_of, rolled, sample_with }
 import ./plan { Plan }
-import ./review { Review }
 import ./sample
 
-fn recorder_of(plan: Plan) -> Recorder { Review(Flight(plan)).recorder }
-fn sample_with(mission: Mission) -> Plan { Plan { ..sample.plan(), mission } }
+fn recorder_of(plan: Plan) -> Recorder { review_of(plan).recorder }
 
 fn Recorder.sent_lines(self) -> List<Text> {
   @deliveries.map(it => "{it.downlink}: {it.mbit} of {it.source.target.label()}")
 }
-
-const plato = imaging(1, :plato, 600, 2000)
 
 test "the sample gets all but Clavius home" {
   recorder = recorder_of(sample.plan())
@@ -45,7 +40,7 @@ test "the oldest pictures go first, unless others are urgent" {
 
 test "the link locks on again after Earth has been behind the Moon" {
   plan = plan_of([plato, rolled(2, 3000, 7000, -90)], Mission { downlink_rate: 5 })
-  review = Review(Flight(plan))
+  review = review_of(plan)
   expect spans.total(review.contacts) == 1396
   expect review.recorder.total() == Tally { taken: 14_000, sent: 6680, aboard: 7320 }
 }
@@ -54,7 +49,7 @@ test "two downlinks lock on once if their contact is unbroken" {
   (start, roll, missing, sent) =
     each((3200, -90, 0, 4000), (3201, -90, 0, 3380), (3200, -88, 10, 3200))
   clips = [plato, rolled(2, 3000, 3200, -90), rolled(3, start, 3400, roll)]
-  review = Review(Flight(plan_of(clips, Mission {})))
+  review = review_of(plan_of(clips, Mission {}))
   expect review.recorder.sent_lines() == ["2: 3400 of Plato", "3: {sent} of Plato"]
   expect review.seconds_of(:short_gap) == missing
 }
@@ -67,7 +62,7 @@ test "seconds that are too low take nothing" {
 test "a second with the Sun in the camera is still recorded" {
   // As Plato rises, the camera looks toward the low Sun beyond it.
   mission = Mission { sun_latitude: 60, sun_longitude: 165, keep_out: 90 }
-  review = Review(Flight(plan_of([plato], mission)))
+  review = review_of(plan_of([plato], mission))
   expect spans.covers(review.glare, 600) and review.recorder.total().taken == 14_000
 }
 

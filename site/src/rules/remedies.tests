@@ -1,11 +1,13 @@
-import ./flight { Flight }
-import ./helpers { Sketch, downlink, imaging, plain, plan_of, rolled, sketched }
+import ./helpers {
+  Sketch, downlink, expect_contact_and_imaging_kept, imaging, plain, plan_of, review_of, rolled,
+  sketched, with_low_elevation,
+}
 import ./mission { Mission }
 
 fn first_remedy(clips: [Clip]) -> Remedy { remedies_of(plan_of(clips))[0] }
 
 fn remedies_of(plan: Plan) -> List<Remedy> {
-  review = Review(Flight(plan))
+  review = review_of(plan)
   review.findings.map(finding => remedy_for(plan, review, finding))
 }
 
@@ -34,7 +36,7 @@ test "a dark crater's clip keeps all of its passes, though none has imaging" {
 test "a pass at a clip's end is cut if the craft is too slow for all of it" {
   // The clip starts with the craft over Peary, and it has only caught up by the next lap.
   plan = plan_of([imaging(1, :peary, 1742, 9000)], Mission { ..plain, turn_rate: 0.1 })
-  expect Review(Flight(plan)).imaging.all(span => span.start > 8000)
+  expect review_of(plan).imaging.all(span => span.start > 8000)
   expect remedies_of(plan).any(it => it is :trim(cut) and cut.start > 8000)
 }
 
@@ -48,11 +50,11 @@ test "a trim keeps a downlink's contact, and not a longer part that's all missin
 test "a remedy fits the plan, and clears its fault" (mission: Mission, from: Sketch, to: Sketch) {
   set_time_limit(120s)
   plan = sketched(mission, [from, to])
-  review = Review(Flight(plan))
+  review = review_of(plan)
   for finding in review.findings {
     (:change(_, clip) | :trim(clip)) = remedy_for(plan, review, finding) else continue
     mended = plan.with_clip(clip) else panic("the remedy overlaps another clip")
-    after = Review(Flight(mended))
+    after = review_of(mended)
     left = after.findings.filter(it => it.fault == finding.fault and it.concerns(clip))
 
     // Only what's hidden between two passes may stay.
@@ -62,7 +64,7 @@ test "a remedy fits the plan, and clears its fault" (mission: Mission, from: Ske
 
 // The stretches of contact from a second on.
 fn contacts_from(plan: Plan, from: Int) -> List<Span> {
-  Review(Flight(plan)).contacts.filter(span => span.start >= from)
+  review_of(plan).contacts.filter(span => span.start >= from)
 }
 
 test "a trim is offered just when there's contact to keep and an end to cut, and keeps it all" {
@@ -72,7 +74,7 @@ test "a trim is offered just when there's contact to keep and an end to cut, and
   (start, end) = (each(1010, 1500, 2100, 3000), each(4000, 5000, 5500, 7000))
   clips = [rolled(1, 0, 1000, 0), rolled(2, start, end, each(0, -30, -50, -60, -170))]
   plan = plan_of(clips, Mission { ..plain, turn_rate: 0.05 })
-  (review, contacts) = (Review(Flight(plan)), contacts_from(plan, start))
+  (review, contacts) = (review_of(plan), contacts_from(plan, start))
   for finding in review.findings.filter(it => it.fault is :blackout) {
     remedy = remedy_for(plan, review, finding)
     expect is_about_passes(remedy) == (contacts.size == 2)
@@ -93,11 +95,7 @@ fn with_long_clip(mission: Mission, sketches: [Sketch]) -> Plan {
     Clip { ..clips[1], end: clips[1].end + extra },
     Clip { ..clips[2], start: clips[2].start + extra, end: clips[2].end + extra },
   ]
-  plan_of(stretched, Mission {
-    ..mission,
-    orbits: 1,
-    least_elevation: mission.least_elevation % 20,
-  })
+  plan_of(stretched, Mission { ..with_low_elevation(mission), orbits: 1 })
 }
 
 test "no trim costs a second of contact or imaging" (
@@ -108,7 +106,7 @@ test "no trim costs a second of contact or imaging" (
 ) {
   set_time_limit(120s)
   plan = with_long_clip(mission, [first, second, third])
-  before = Review(Flight(plan))
+  before = review_of(plan)
   for finding in before.findings {
     :trim(cut) = remedy_for(plan, before, finding) else continue
 
@@ -118,10 +116,6 @@ test "no trim costs a second of contact or imaging" (
       expect spans.within(working, cut.span()) == spans.within(working, whole.span())
     }
 
-    after = Review(Flight(trims.apply(plan, cut) else continue))
-    for it in 0..after.recorder.seconds() {
-      expect spans.covers(after.contacts, it) >= spans.covers(before.contacts, it)
-      expect spans.covers(after.imaging, it) >= spans.covers(before.imaging, it)
-    }
+    expect_contact_and_imaging_kept(before, review_of(trims.apply(plan, cut) else continue))
   }
 }

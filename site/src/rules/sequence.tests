@@ -1,5 +1,7 @@
 import ./clip { Clip, Detour }
-import ./helpers { Sketch, gentle, gentle_sample, plain, plan_of, rolled, sketched }
+import ./helpers {
+  Sketch, gentle, gentle_sample, plain, plan_of, review_of, rolled, sample_with, sketched,
+}
 import ./mission { Mission }
 import ./plan { Plan }
 import ./reference { Axes, closest_on_path, is_earth_ever_behind_moon, is_sun_behind_moon }
@@ -229,7 +231,7 @@ test "a half turn's quaternions say which way round was checked" {
 }
 
 test "the sequence ends with each row's amounts, and what's aboard at its end" {
-  plan = Plan { ..sample.plan(), mission: Mission { recorder: 15_005 } }
+  plan = sample_with(Mission { recorder: 15_005 })
   rows = csv.rows(steps_csv(Flight(plan)), ',')
   expect rows
       .filter(row => row[14..17] != ["0", "0", "0"])
@@ -273,7 +275,7 @@ test "a gentle turn is one row with no hold, and the file of every second follow
 test "a gentle turn through the Sun is in it for longer" {
   set_time_limit(120s)
   expect rows_between(gentle_sample(6), 12_900, 17_000) == ["12900 17000 Turn to Clavius"]
-  expect Review(Flight(gentle_sample(6))).glare == [Span { start: 14_103, end: 14_103 + 2178 }]
+  expect review_of(gentle_sample(6)).glare == [Span { start: 14_103, end: 14_103 + 2178 }]
   expect_true_attitudes(gentle_sample(6))
 }
 
@@ -294,5 +296,5 @@ test "a gentle roll between downlinks isn't contact, and with no rotation it's a
   (roll, action) = each((-30, "Turn to Earth"), (-90, "Hold"))
   plan = plan_of([rolled(1, 1000, 1200, -90), gentle(rolled(2, 2200, 2400, roll))], Mission {})
   expect rows_between(plan, 1200, 2200) == ["1200 2200 {action}"]
-  expect spans.total(Review(Flight(plan)).contacts) == 400
+  expect spans.total(review_of(plan).contacts) == 400
 }

@@ -1,6 +1,6 @@
 import test_tabs { BrowserTab, css, open_tab }
 import ../rules/clip { Detour }
-import ../rules/helpers { downlink, imaging, plan_of, rolled }
+import ../rules/helpers { downlink, imaging, plan_of, plato, rolled, tycho }
 import ../rules/mission { Mission }
 import ../rules/sample
 import ./page_helpers { block, enter, open_plan, open_sample, saved_plan }
@@ -243,7 +243,7 @@ test "one press gets the sample home if it has a third orbit, and one Undo takes
 const loss_button = ".findings li:first-child .small"
 
 test "one press stops a clip losing pictures" {
-  clips = [imaging(1, :plato, 600, 2000), imaging(2, :tycho, 7600, 8600)]
+  clips = [plato, tycho]
   tab = open_plan(plan_of(clips, Mission { recorder: 15_000 }))
   expect tab.texts(css(".findings .plain"))[0]
     == "Pictures lost: 9,000 Mbit Image Tycho, at 2:08:20"
@@ -253,7 +253,7 @@ test "one press stops a clip losing pictures" {
 }
 
 test "a loss that no downlink can lessen says so, and changes nothing" {
-  tab = open_plan(plan_of([imaging(1, :plato, 600, 2000)], Mission { recorder: 10_000 }))
+  tab = open_plan(plan_of([plato], Mission { recorder: 10_000 }))
   expect tab.texts(css(".findings .plain"))[0]
     == "Pictures lost: 4,000 Mbit Image Plato, at 0:26:40"
   tab.click(css(loss_button))

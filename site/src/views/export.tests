@@ -1,6 +1,6 @@
 import test_tabs { css, open_tab }
 import ../rules/clip { Clip, Detour }
-import ../rules/helpers { downlink, imaging, plain, plan_of, rolled }
+import ../rules/helpers { downlink, imaging, plain, plan_of, plato, rolled, tycho }
 import ../rules/mission { Mission }
 import ../rules/plan { Plan }
 import ./page_helpers { open_plan }
@@ -85,7 +85,7 @@ test "a fault that only wastes time is listed, and brings no warning" {
 }
 
 test "the dialog states what's lost and left aboard, and neither brings a warning" {
-  clips = [imaging(1, :plato, 600, 2000), imaging(2, :tycho, 7600, 8600)]
+  clips = [plato, tycho]
   tab = open_plan(plan_of(clips, Mission { recorder: 15_000 }))
   tab.click("Export")
   expect tab.texts(css("dialog > p"))[..2] == [

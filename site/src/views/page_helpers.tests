@@ -1,9 +1,9 @@
 import json
 import test_tabs { BrowserTab, css, open_blank_tab }
 import ../drawing/path { Point }
+import ../rules/helpers { sample_with }
 import ../rules/mission { Mission }
 import ../rules/plan { Plan }
-import ../rules/sample
 
 pub fn open_plan(plan: Plan) -> BrowserTab {
   tab = open_blank_tab()
@@ -12,7 +12,7 @@ pub fn open_plan(plan: Plan) -> BrowserTab {
   tab
 }
 
-pub fn open_sample(mission: Mission) -> BrowserTab { open_plan(Plan { ..sample.plan(), mission }) }
+pub fn open_sample(mission: Mission) -> BrowserTab { open_plan(sample_with(mission)) }
 
 pub fn saved_plan(tab: BrowserTab) -> Plan {
   json.try_decode<Plan>(tab.stored(:local, "plan") else "") else panic("no plan is saved")

@@ -1,7 +1,7 @@
 import test_tabs { css, open_tab }
 import ./rules/helpers { gentle, imaging, plain, plan_of, rolled }
 import ./rules/mission { Mission }
-import ./views/page_helpers { block, open_plan, saved_plan }
+import ./views/page_helpers { block, enter, open_plan, saved_plan }
 
 with test_tabs
 
@@ -10,6 +10,25 @@ test "the sample's totals" {
   // hidden.
   expect open_tab("/").texts(css(".totals dd"))
     == ["339 s", "244 s", "81 min 40 s", "36 min 13 s", "36,000 of 49,000 Mbit"]
+}
+
+test "README.md's example mends the sample and exports it" {
+  set_time_limit(120s)
+  tab = open_tab("/")
+  tab.click("Start 244 s later")
+  tab.click("Trim to what's in view")
+  tab.click("Add a detour")
+  tab.click("Mission")
+  enter(tab, "Orbits", "3")
+  tab.click("Checks 1")
+  tab.click("Add a downlink")
+  tab.click("Checks")
+  expect tab.is_visible("All checks pass")
+  expect tab.texts(css(".totals dd"))
+    == ["0 s", "0 s", "81 min 40 s", "47 min 33 s", "49,000 of 49,000 Mbit"]
+  tab.click("Export")
+  tab.click("Download sequence (CSV)")
+  expect tab.downloads()[0].text().lines().size == 1 + 20
 }
 
 test "a damaged saved plan is reported" {

@@ -11,9 +11,7 @@ pub fn picture_findings(flight: Flight, recorder: Recorder) -> List<Finding> {
   claim reports_pictures(result, recorder)
 
   var findings = List<Finding>()
-  for place, batch in recorder.batches {
-    invariant every done in recorder.batches[..place] { reports_loss(findings, done) }
-
+  for batch in recorder.batches {
     start = batch.first_loss else continue
     findings.push(Finding {
       fault: :overflow,

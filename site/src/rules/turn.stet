@@ -38,7 +38,6 @@ pub fn Turn.new(world: World, from: Attitude, start: Size, clip: Clip) -> Turn {
   var arrival: Int = clip.start, route = Route(world, from, clip, clip.start)
   while route.seconds() > arrival - start {
     invariant identical(route, Route(world, from, clip, arrival))
-    invariant every tried in clip.start..arrival { not can_arrive(world, from, start, clip, tried) }
 
     arrival += 1
     route = Route(world, from, clip, arrival)

@@ -96,6 +96,8 @@ fn Search.best_fit(self, gap: Gap) -> Fit? {
   for fit in direct {
     if fit.saved <= most or fit.margin_on < 0.0 { continue }
     if fit.clip.roll % detour_roll_step != 0 { continue }
+
+    // One that saves less than the best so far can't be chosen.
     least = clear.map(it => it.saved).max() else 1
     detoured = detours.grid(@flight.world)
       .filter_map(detour => @fit(gap, Clip { ..fit.clip, detour }, least: least))
@@ -137,6 +139,7 @@ fn Search.fit(self, gap: Gap, draft: Clip, least: Int = 1) -> Fit? {
 fn Search.parts_of(self, fit: Fit) -> List<Span> {
   var parts = List<Span>(), start = fit.clip.start
   for end in fit.clip.start + 1..=fit.clip.end {
+    // A later end never saves less, so only the first part's end has to be looked for.
     if parts.is_empty() and @saved_by(Span { start, end }) < fit.saved { continue }
     while @saved_by(Span { start: start + 1, end }) >= fit.saved { start += 1 }
     parts.push(Span { start, end })
